@@ -1,0 +1,45 @@
+// The chart is ruled into squares, and every rule is decided square by square.
+
+pub const columns = 320
+pub const rows = 220
+pub const square_meters = 25
+
+pub type Column = Int where 0 <= it < columns
+pub type Row = Int where 0 <= it < rows
+
+// x runs east and y runs south, from the chart's top left corner.
+pub data Square { x: Column, y: Row }
+
+// Returns none for a place that's off the chart.
+pub fn square_at(x: Int, y: Int) -> Square? {
+  if 0 <= x < columns and 0 <= y < rows { Square { x, y } } else { none }
+}
+
+// A value for each square of the chart.
+pub type Grid<T> { values: List<T> }
+  claim @values.size == columns * rows
+
+pub fn Grid.filled<T: Copy>(value: T) -> Grid<T> {
+  Grid { values: List.filled(columns * rows, value) }
+}
+
+pub fn Grid.filled_by<T: Owned>(value_at: fn(Square) -> T) -> Grid<T> {
+  Grid {
+    values: List.filled_by(columns * rows, i => value_at(Square {
+      x: i % columns,
+      y: i / columns,
+    })),
+  }
+}
+
+pub fn Grid.at<T: Copy>(self, square: Square) -> T { @values[square.y * columns + square.x] }
+
+pub fn Grid.set<T: Copy>(edit self, square: Square, value: T) {
+  from value
+
+  claim every other: Square {
+    identical(@at(other), if other == square { value } else { (old self).at(other) })
+  }
+
+  @values[square.y * columns + square.x] = value
+}
