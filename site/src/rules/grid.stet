@@ -43,3 +43,29 @@ pub fn Grid.set<T: Copy>(edit self, square: Square, value: T) {
 
   @values[square.y * columns + square.x] = value
 }
+
+// Whether two squares are at most `reach` apart, both across and down.
+pub fn are_within(a: Square, b: Square, reach: Int) -> Bool {
+  (a.x - b.x).abs() <= reach and (a.y - b.y).abs() <= reach
+}
+
+pub fn squares_around(middle: Square, reach: Size) -> List<Square> {
+  claim every square: Square { result.has(square) == are_within(middle, square, reach) }
+
+  var squares = List<Square>()
+  for y in max(middle.y - reach, 0)..min(middle.y + reach + 1, rows) {
+    invariant every square: Square {
+      squares.has(square) == (are_within(middle, square, reach) and square.y < y)
+    }
+
+    for x in max(middle.x - reach, 0)..min(middle.x + reach + 1, columns) {
+      invariant every square: Square {
+        squares.has(square) == (are_within(middle, square, reach) and (square.y, square.x) < (y, x))
+      }
+
+      squares.push(Square { x, y })
+    }
+  }
+
+  squares
+}

@@ -1,15 +1,13 @@
 // Finds a way from the river to the sea through the squares that are open to a fish.
-import ./grid { Grid, Square, columns, rows, square_at }
+import ./grid { Grid, Square, are_within, columns, rows }
 
 // The river comes in at the chart's west edge, and the sea is its east edge.
 pub fn is_river(square: Square) -> Bool { square.x == 0 }
 pub fn is_sea(square: Square) -> Bool { square.x == columns - 1 }
 
-pub fn are_touching(a: Square, b: Square) -> Bool { -1 <= a.x - b.x <= 1 and -1 <= a.y - b.y <= 1 }
-
 // A diagonal step brushes the two squares beside it, so they have to be open too.
 pub fn can_step(open: Grid<Bool>, from: Square, to: Square) -> Bool {
-  are_touching(from, to)
+  are_within(from, to, 1)
     and open.at(from)
     and open.at(to)
     and open.at(Square { x: from.x, y: to.y })
@@ -125,7 +123,7 @@ spec fn Flood.leads_back(self, open: Grid<Bool>) -> Bool {
 }
 
 spec fn share_a_side(a: Square, b: Square) -> Bool {
-  are_touching(a, b) and (a.x == b.x) != (a.y == b.y)
+  are_within(a, b, 1) and (a.x == b.x) != (a.y == b.y)
 }
 
 spec fn Flood.has_the_river(self, open: Grid<Bool>) -> Bool {
