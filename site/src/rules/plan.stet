@@ -1,0 +1,108 @@
+// Where each of the fourteen receivers is moored.
+import ./chart { Chart, Obstacle }
+import ./grid { Square, square_meters }
+
+pub const receiver_count = 14
+
+// Moorings that are closer than this, in meters, would foul each other's lines.
+pub const least_spacing = 100
+
+// The number that's painted on a receiver.
+pub type Receiver = Int where 1 <= it <= receiver_count
+
+pub type Refusal = off_chart | on(Obstacle) | too_close_to(Receiver)
+
+// `moor` is the only way to put a receiver in the water.
+pub type Plan { moorings: List<Square?> }
+  claim @moorings.size == receiver_count
+
+// Every receiver begins aboard the boat.
+pub fn Plan.new() -> Plan {
+  claim every receiver: Receiver { result.mooring(receiver) is none }
+
+  Plan { moorings: List.filled(receiver_count, none) }
+}
+
+// This is none for a receiver that's aboard.
+pub fn Plan.mooring(self, receiver: Receiver) -> Square? { @moorings[receiver - 1] }
+
+pub data Mooring { key receiver: Receiver, square: Square }
+
+// The receivers that are in the water, in order.
+pub fn Plan.moored(self) -> List<Mooring> {
+  claim every it: Mooring { result.has(it) == (@mooring(it.receiver) == it.square) }
+
+  var moored = List<Mooring>()
+  for receiver in 1..receiver_count + 1 {
+    invariant every it: Mooring {
+      moored.has(it) == (it.receiver < receiver and @mooring(it.receiver) == it.square)
+    }
+
+    if @mooring(receiver) is some(square) { moored.push(Mooring { receiver, square }) }
+  }
+
+  moored
+}
+
+// No mooring is left dry by any tide, or lies in the way of a ship.
+pub spec fn Plan.is_safe(self, chart: Chart) -> Bool {
+  every receiver: Receiver {
+    if @mooring(receiver) is some(square) {
+      chart.is_wet(square, 0) and not chart.is_lane.at(square)
+    }
+  }
+}
+
+fn are_too_close(a: Square, b: Square) -> Bool {
+  (across, down) = ((a.x - b.x) * square_meters, (a.y - b.y) * square_meters)
+  across * across + down * down < least_spacing * least_spacing
+}
+
+// Says why a receiver can't be moored at a place, if it can't. A place that's none is off the
+// chart.
+pub fn Plan.refusal(self, chart: Chart, receiver: Receiver, place: Square?) -> Refusal? {
+  claim match result {
+    some(:off_chart) => place is none
+    some(:on(obstacle)) => place is some(at) and chart.obstacle(at) == obstacle
+    some(:too_close_to(other)) => other != receiver and place is some(at) and @is_near(other, at)
+    none => place is some(at)
+      and chart.obstacle(at) is none
+      and every other: Receiver { other == receiver or not @is_near(other, at) }
+  }
+
+  square = place else return :off_chart
+  if chart.obstacle(square) is some(obstacle) { return :on(obstacle) }
+  for other in 1..receiver_count + 1 {
+    if other != receiver and @is_near(other, square) { return :too_close_to(other) }
+  }
+
+  none
+}
+
+fn Plan.is_near(self, receiver: Receiver, square: Square) -> Bool {
+  @mooring(receiver) is some(mooring) and are_too_close(mooring, square)
+}
+
+// Moves a receiver to a place, or else leaves it where it was and returns the reason.
+pub fn Plan.moor(edit self, chart: Chart, receiver: Receiver, place: Square?) -> Refusal? {
+  claim result == (old self).refusal(chart, receiver, place)
+  claim if result is none { @mooring(receiver) == place } else { identical(self, old self) }
+  claim every other: Receiver {
+    other == receiver or @mooring(other) == (old self).mooring(other)
+  }
+
+  claim if (old self).is_safe(chart) { @is_safe(chart) }
+
+  if @refusal(chart, receiver, place) is some(refusal) { return refusal }
+  @moorings[receiver - 1] = place
+  none
+}
+
+pub fn Plan.bring_aboard(edit self, receiver: Receiver) {
+  claim @mooring(receiver) is none
+  claim every other: Receiver {
+    other == receiver or @mooring(other) == (old self).mooring(other)
+  }
+
+  @moorings[receiver - 1] = none
+}
