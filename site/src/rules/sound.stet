@@ -21,6 +21,40 @@ pub fn earshot(chart: Chart, tide: Tide, range: Range, from: Square) -> List<Squ
     .filter(to => is_in_range(range, from, to) and is_in_sight(chart, tide, from, to))
 }
 
+pub proof fn a_shorter_range_hears_no_more(
+  chart: Chart,
+  tide: Tide,
+  short: Range,
+  long: Range,
+  from: Square,
+  to: Square,
+) {
+  require short <= long
+  claim if hears(chart, tide, short, from, to) { hears(chart, tide, long, from, to) }
+}
+
+// No fish is counted as heard from too far away, wherever it is in its square. Here it's `east` and
+// `south` meters from the receiver.
+pub proof fn a_heard_fish_is_in_range(
+  range: Range,
+  from: Square,
+  to: Square,
+  east: Int,
+  south: Int,
+) {
+  require 2 * (east - (to.x - from.x) * square_meters).abs() <= square_meters
+  require 2 * (south - (to.y - from.y) * square_meters).abs() <= square_meters
+  claim if is_in_range(range, from, to) { east * east + south * south <= range * range }
+
+  squares_keep_order(2 * east, (2 * (to.x - from.x).abs() + 1) * square_meters)
+  squares_keep_order(2 * south, (2 * (to.y - from.y).abs() + 1) * square_meters)
+}
+
+proof fn squares_keep_order(small: Int, large: Int) {
+  require small.abs() <= large
+  claim small * small <= large * large
+}
+
 // This measures to the square's farthest corner, so that rounding to squares can never paper over a
 // gap between two receivers.
 pub fn is_in_range(range: Range, from: Square, to: Square) -> Bool {
