@@ -69,3 +69,5 @@ pub fn squares_around(middle: Square, reach: Size) -> List<Square> {
 
   squares
 }
+
+pub fn all_squares() -> List<Square> { squares_around(Square { x: 0, y: 0 }, max(columns, rows)) }
