@@ -1,6 +1,7 @@
 // Decides whether a plan's gate is closed, and which receivers it can't do without.
 import ./chart { Chart }
 import ./conditions { Conditions }
+import ./course { wary_course }
 import ./grid { Grid, Square, are_within }
 import ./plan { Mooring, Plan, Receiver }
 import ./route { find_route, is_river, is_route, is_sea }
@@ -119,6 +120,17 @@ pub fn Gate.is_closed(self, lost: Receiver? = none) -> Bool {
   claim result == not @has_unheard_route(lost)
 
   find_route(@unheard_water(lost)) is none
+}
+
+// Returns the route to show for an open gate, or none if the gate is closed.
+pub fn Gate.escape(self, lost: Receiver? = none) -> List<Square>? {
+  claim (result is none) == not @has_unheard_route(lost)
+  claim if result is some(route) { @is_unheard_route(lost, route) }
+
+  unheard = @unheard_water(lost)
+  found = try find_route(unheard)
+  proposed = wary_course(unheard)
+  if is_route(unheard, proposed) { proposed } else { found }
 }
 
 // A closed gate's weak links are the receivers whose loss alone would open it.
