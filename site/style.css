@@ -16,4 +16,4 @@
   --weak: #ffd166;
 }
 
-body { background: var(--night); }
+body, main.dark { min-height: 100dvh; background: var(--night); }

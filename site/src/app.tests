@@ -1,14 +1,56 @@
-import test_tabs { BrowserTab, css, open_tab }
+import test_tabs { css, open_tab }
 import ./drawing/paths { covers }
+import ./page_helpers { drawn_thread, glows_at, path_of, set_weather, verdict }
+import ./point { Point }
 
 with test_tabs
 
 test "the chart draws land, flats and water where they are" {
   tab = open_tab("/")
-  coast = tab.attribute(css(".coast"), "d") else panic("there's no coast")
-  flats = tab.attribute(css(".flats"), "d") else panic("there are no flats")
+  (coast, flats) = (path_of(tab, ".coast"), path_of(tab, ".flats"))
 
   // These are on Heron Island, on the Wade and in the main channel.
   expect covers(coast, 220, 75) and not covers(coast, 189, 180) and not covers(coast, 220, 110)
   expect covers(flats, 189, 180) and not covers(flats, 220, 110)
+}
+
+test "raising the tide covers the Wade" {
+  tab = open_tab("/")
+  expect covers(path_of(tab, "path.dry"), 189, 180)
+  tab.type("Tide", "300")
+  expect not covers(path_of(tab, "path.dry"), 189, 180)
+  expect tab.texts(css(".tide span")) == ["3.0 m"]
+}
+
+test "on a first visit, the thread runs from river to sea through the gap off Beacon Ness" {
+  tab = open_tab("/")
+  expect verdict(tab) == "Gate open"
+  thread = drawn_thread(tab)
+  expect thread[0].x == 0.5 and thread[thread.size - 1].x == 319.5
+  expect thread.all(it => it.distance_to(Point { x: 214.5, y: 59.5 }) > 19.0)
+  expect thread.any(it => it.distance_to(Point { x: 216, y: 37 }) < 3.0)
+
+  var squares = 0.0
+  for i in 1..thread.size { squares += thread[i].distance_to(thread[i - 1]) }
+  length = (squares / 40.0).to_fixed(1)
+  expect tab.texts(css(".verdict p")) == [
+    "In calm weather with 0.5 m of tide, a fish can swim {length} km to sea unheard, through North Gut.",
+  ]
+}
+
+test "rough weather shrinks the glows from 500 m to 300 m" {
+  tab = open_tab("/")
+  expect glows_at(tab, 2, 222 + 19, 102) and not glows_at(tab, 2, 222 + 20, 102)
+  set_weather(tab, "Rough")
+  expect glows_at(tab, 2, 222 + 11, 102) and not glows_at(tab, 2, 222 + 12, 102)
+  expect tab.attribute(css("#glow-2 .paper-circle"), "r") == "12"
+}
+
+test "the Scutes cast a shadow in receiver 4's glow" {
+  tab = open_tab("/")
+  tab.type("Tide", "400")
+
+  // Both squares are under water, and are the same distance away.
+  expect not covers(path_of(tab, "path.dry"), 287, 60)
+  expect glows_at(tab, 4, 255, 60) and not glows_at(tab, 4, 287, 60)
 }

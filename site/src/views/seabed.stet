@@ -21,9 +21,11 @@ fn ground_above(estuary: Chart, squares: [Square], height: Int) -> Text {
 
 pub view Seabed() {
   live squares = grid.all_squares()
+  live tide = planner.chosen.tide
 
   <svg
     class="seabed"
+    width={columns * 10}
     viewBox="0 0 {columns} {rows}"
     role="img"
     aria-label="A chart of the Sturry estuary, with the river in the west and the sea in the east"
@@ -44,7 +46,7 @@ pub view Seabed() {
     for layer in Layer.all {
       <path class="layer {layer.name}" d={ground_above(planner.chart, @squares, layer.height)}/>
     }
-    <path class="dry" d={ground_above(planner.chart, @squares, planner.tide)}/>
+    <path class="dry" d={ground_above(planner.chart, @squares, @tide)}/>
     <path class="coast" d={ground_above(planner.chart, @squares, high_water)}/>
     for height in 900..4000 by 700 {
       <path class="hill" d={ground_above(planner.chart, @squares, height)}/>

@@ -1,0 +1,21 @@
+.frame { border-radius: 10px; overflow: hidden; box-shadow: 0 0 0 1px var(--line); }
+#chart { position: relative; width: 100%; user-select: none; }
+
+.legend {
+  display: flex;
+  flex-wrap: wrap;
+  gap: 4px 18px;
+  margin: 0;
+  padding: 0;
+  color: var(--muted-foreground);
+  font-size: 0.78rem;
+}
+
+.legend li { display: flex; align-items: center; gap: 6px; margin: 0; }
+.swatch { width: 14px; height: 14px; border-radius: 3px; }
+.heard { border-radius: 50%; border: 1px solid var(--heard); background: #4fe3cc55; }
+.circle { border-radius: 50%; border: 1px dotted #cfe9e4; }
+.route { height: 3px; background: var(--fish); }
+.dry { background: var(--dry-flat); }
+.covered { background: radial-gradient(#a5c9ae99 0.7px, var(--covered-flat) 1px) 0 0 / 4.6px 4.6px; }
+.lane { border-block: 1px dashed var(--lane); border-radius: 0; background: #d987e626; }

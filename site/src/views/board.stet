@@ -1,0 +1,33 @@
+// The chart with everything on it, in a frame that pans and zooms.
+import extra/zoomable { Zoom, Zoomable }
+import ./listening { Glows, Thread }
+import ./seabed { Seabed }
+
+pub view Board() {
+  var zoom = Zoom.new()
+
+  <Zoomable label="Chart" class="frame" most={4.0} zoom={edit @zoom}>
+    <div id="chart">
+      <Seabed/>
+      <Glows/>
+      <Thread/>
+    </div>
+  </Zoomable>
+}
+
+table Key | label: Str {
+  heard   | "Heard water"
+  circle  | "Range on paper"
+  route   | "Unheard route"
+  dry     | "Drying ground"
+  covered | "The same, under the tide"
+  lane    | "Shipping lane"
+}
+
+pub view Legend() {
+  <ul class="legend" aria-label="Legend">
+    for entry in Key.all {
+      <li><span class="swatch {entry.name}"></span>{entry.label}</li>
+    }
+  </ul>
+}
