@@ -1,21 +1,25 @@
-// Proposes the route that a wary fish would take: short, but down the middle of each gap. No
-// verdict rests on this file, since the gate checks each proposal before it's shown.
+// Proposes the route that a wary fish would take: short, but in deep water and down the middle of
+// each gap. No verdict rests on this file, since the gate checks each proposal before it's shown.
+import ./chart { Chart }
 import ./grid { Grid, Square, columns, rows, square_at }
 import ./route { can_step, is_sea }
 
 // A fish is at ease once it's this many squares from the shore and from any heard water.
 const enough_room = 9
 
+// It likes the channels, up to this many centimeters deep at low water.
+const enough_depth = 1200
+
 const headings = [(1, 0), (1, 1), (1, -1), (0, 1), (0, -1), (-1, 1), (-1, -1), (-1, 0)]
 const straight_length = 5
 const diagonal_length = 7
-const least_effort = 8
+const least_effort = 20
 
 // A square to go on from, with the least that a whole route through it could cost.
 data Lead { square: Square, estimate: Int }
 
 // This is an A* search. It returns no squares if it finds no way out.
-pub fn wary_course(open: Grid<Bool>) -> List<Square> {
+pub fn wary_course(chart: Chart, open: Grid<Bool>) -> List<Square> {
   room = room_in(open)
   var costs = Grid.filled(i32.max_value())
   var came_from = Grid<Square?>.filled(none)
@@ -34,7 +38,7 @@ pub fn wary_course(open: Grid<Bool>) -> List<Square> {
     for (dx, dy) in headings {
       next = square_at(square.x + dx, square.y + dy) else continue
       length = if dx == 0 or dy == 0 { straight_length } else { diagonal_length }
-      cost = costs.at(square) + length * effort(room.at(next))
+      cost = costs.at(square) + length * effort(room.at(next), chart.depth(next, 0))
       if cost >= costs.at(next) or not can_step(open, square, next) { continue }
       costs.set(next, i32(cost))
       came_from.set(next, square)
@@ -47,8 +51,9 @@ pub fn wary_course(open: Grid<Bool>) -> List<Square> {
 
 fn is_better(a: Lead, b: Lead) -> Bool { a.estimate < b.estimate }
 
-fn effort(room: Int) -> Int {
-  least_effort + (enough_room - room) * (enough_room - room) / 3
+fn effort(room: Int, depth: Int) -> Int {
+  squeeze = enough_room - room
+  least_effort + squeeze * squeeze + max(enough_depth - depth, 0) / 40
 }
 
 fn least_to_sea(from: Square) -> Int { (columns - 1 - from.x) * straight_length * least_effort }

@@ -12,7 +12,7 @@ pub data Listener { mooring: Mooring, heard: List<Square> }
 // What a plan's receivers hear under some conditions. That's worked out once, and then serves for
 // the loss of each in turn.
 pub type Gate {
-  chart: ProofOnly<Chart>,
+  chart: Chart,
   pub readonly plan: Plan,
   pub readonly conditions: Conditions,
   pub readonly listeners: List<Listener>,
@@ -44,7 +44,7 @@ pub fn Gate.new(chart: Chart, plan: Plan, conditions: Conditions) -> Gate {
   }
 
   Gate {
-    chart: proof_only(chart),
+    chart,
     plan,
     conditions,
     listeners: moored.map(mooring => Listener {
@@ -129,7 +129,7 @@ pub fn Gate.escape(self, lost: Receiver? = none) -> List<Square>? {
 
   unheard = @unheard_water(lost)
   found = try find_route(unheard)
-  proposed = wary_course(unheard)
+  proposed = wary_course(@chart, unheard)
   if is_route(unheard, proposed) { proposed } else { found }
 }
 
