@@ -17,3 +17,5 @@
 }
 
 body, main.dark { min-height: 100dvh; background: var(--night); }
+
+h2 { margin: 0 0 6px; font-size: 0.88rem; font-weight: 600; letter-spacing: 0; }

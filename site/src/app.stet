@@ -1,5 +1,7 @@
+import widgets/toasts
 import ./views/board { Board, Legend }
 import ./views/controls { Controls }
+import ./views/receivers { Deck }
 import ./views/verdict { Verdict }
 
 view Page() {
@@ -12,11 +14,13 @@ view Page() {
     </header>
     <div class="chart-table">
       <Board/>
+      <Deck><p class="muted">"Drag a receiver onto the water."</p></Deck>
       <Legend/>
     </div>
     <aside>
       <Verdict/>
       <Controls/>
     </aside>
+    <toasts.ToastList/>
   </main>
 }

@@ -1,9 +1,10 @@
 // After every change, this tries to sneak a fish past the gate that's on the chart.
 import ./drawing/thread { thread_along }
+import ./hand
 import ./planner
 import ./rules/gate { Gate }
 
-pub live shown_gate = Gate(planner.chart, planner.layout, planner.chosen)
+pub live shown_gate = Gate(planner.chart, hand.previewed, planner.chosen)
 
 // The fish's way out, or none if the gate is closed.
 pub live escape =

@@ -1,5 +1,5 @@
 // What the page tests share: ways to work the page, and to read back what it shows.
-import test_tabs { BrowserTab, css }
+import test_tabs { BrowserTab, css, open_blank_tab, wait }
 import ./drawing/paths { covers, points_of }
 import ./point { Point }
 
@@ -16,3 +16,44 @@ pub fn glows_at(tab: BrowserTab, receiver: Int, x: Int, y: Int) -> Bool {
 }
 
 pub fn drawn_thread(tab: BrowserTab) -> List<Point> { points_of(path_of(tab, ".thread")) }
+
+// Opens the page in a window that has room for all of it.
+pub fn open_planner() -> BrowserTab {
+  tab = open_blank_tab()
+  tab.resize(1400, 900)
+  tab.set_reduced_motion(true)
+  tab.visit("/")
+  tab
+}
+
+// Where the middle of a square is, in pixels from the chart's corner.
+pub fn pixels_to(tab: BrowserTab, x: Int, y: Int) -> (F64, F64) {
+  scale = tab.bounding_box(css("#chart")).width / 320.0
+  ((F64(x) + 0.5) * scale, (F64(y) + 0.5) * scale)
+}
+
+pub fn point_at_square(tab: BrowserTab, x: Int, y: Int) {
+  (left, top) = pixels_to(tab, x, y)
+  tab.point_at(css("#chart"), left, top)
+}
+
+pub fn carry(tab: BrowserTab, buoy: Str, x: Int, y: Int) {
+  tab.hover(buoy)
+  tab.pointer_down()
+  point_at_square(tab, x, y)
+}
+
+pub fn drop_at(tab: BrowserTab, buoy: Str, x: Int, y: Int) {
+  carry(tab, buoy, x, y)
+  tab.pointer_up()
+}
+
+// The square that a mooring's buoy is drawn in.
+pub fn drawn_at(tab: BrowserTab, receiver: Int) -> (Int, Int) {
+  (chart, buoy) = (tab.bounding_box(css("#chart")), tab.bounding_box("Mooring {receiver}"))
+  scale = chart.width / 320.0
+  (
+    ((buoy.x + buoy.width / 2.0 - chart.x) / scale).to_int_clamped(),
+    ((buoy.y + buoy.height / 2.0 - chart.y) / scale).to_int_clamped(),
+  )
+}

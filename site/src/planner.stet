@@ -1,8 +1,8 @@
 // The chart, the plan and the chosen conditions.
 import ./estuary/estuary
 import ./rules/conditions { Conditions, Tide, Weather }
-import ./rules/grid { square_at }
-import ./rules/plan { Plan }
+import ./rules/grid { Square, square_at }
+import ./rules/plan { Plan, Receiver, Refusal }
 
 pub live chart = estuary.sturry()
 pub var chosen = Conditions { weather: :calm, tide: 50 }
@@ -19,3 +19,10 @@ fn first_layout() -> Plan {
 }
 
 pub fn choose(weather: Weather, tide: Tide) { @chosen = Conditions { weather, tide } }
+
+// Returns the reason if the move is refused.
+pub fn moor(receiver: Receiver, place: Square?) -> Refusal? {
+  @layout.moor(@chart, receiver, place)
+}
+
+pub fn bring_aboard(receiver: Receiver) { @layout.bring_aboard(receiver) }

@@ -1,5 +1,6 @@
 // How the page puts things.
 import ./point { Point }
+import ./rules/plan { Receiver, Refusal, least_spacing }
 
 pub fn meters(centimeters: Int) -> Text { "{centimeters / 100}.{centimeters % 100 / 10} m" }
 
@@ -11,4 +12,27 @@ pub fn passage(thread: [Point]) -> Str {
   last_inside = thread.last_where(it => it.x < narrows_x) else panic("a thread begins at the river")
   if last_inside.y < 75.0 { return "through North Gut" }
   if last_inside.y < 147.0 { "down the main channel" } else { "over the Wade" }
+}
+
+pub fn obstacle(reason: Refusal) -> Text {
+  match reason {
+    :off_chart => "Off the chart"
+    :on(:land) => "Land"
+    :on(:drying_ground) => "Drying ground"
+    :on(:shipping_lane) => "Shipping lane"
+    :too_close_to(other) => "Too close to {other}"
+  }
+}
+
+pub fn refusal(receiver: Receiver, reason: Refusal, is_aboard: Bool) -> Text {
+  why = match reason {
+    :off_chart => "That's off the chart."
+    :on(:land) => "That's dry land."
+    :on(:drying_ground) => "That ground dries at low water."
+    :on(:shipping_lane) => "Moorings aren't allowed in the shipping lane."
+    :too_close_to(other) => "It would foul mooring {other}, less than {least_spacing} m away."
+  }
+
+  back = if is_aboard { "on the boat" } else { "where it was" }
+  "{why} Receiver {receiver} is back {back}."
 }

@@ -1,16 +1,18 @@
 // The chart with everything on it, in a frame that pans and zooms.
 import extra/zoomable { Zoom, Zoomable }
 import ./listening { Glows, Thread }
+import ./receivers { Moorings }
 import ./seabed { Seabed }
 
 pub view Board() {
   var zoom = Zoom.new()
 
-  <Zoomable label="Chart" class="frame" most={4.0} zoom={edit @zoom}>
+  <Zoomable label="Chart" id="frame" class="frame" most={4.0} zoom={edit @zoom}>
     <div id="chart">
       <Seabed/>
       <Glows/>
       <Thread/>
+      <Moorings zoom={@zoom.scale}/>
     </div>
   </Zoomable>
 }

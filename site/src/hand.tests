@@ -1,0 +1,83 @@
+import test_tabs { css }
+import ./page_helpers {
+  carry, drawn_at, drop_at, open_planner, pixels_to, point_at_square, set_weather, verdict,
+}
+
+with test_tabs
+
+test "dragging a receiver into the gap closes the gate, until the tide or the weather opens it" {
+  tab = open_planner()
+  drop_at(tab, "Receiver 5", 216, 40)
+  expect drawn_at(tab, 5) == (216, 40) and tab.is_visible("On the boat: 9 of 14")
+  expect verdict(tab) == "Gate closed" and tab.count(css(".thread")) == 0
+
+  tab.type("Tide", "400")
+  expect verdict(tab) == "Gate open" and tab.is_visible("over the Wade")
+
+  tab.type("Tide", "0")
+  expect verdict(tab) == "Gate closed"
+  set_weather(tab, "Rough")
+  expect verdict(tab) == "Gate open" and tab.is_visible("down the main channel")
+}
+
+test "a mooring that's dropped in a bad place goes back, with the reason" {
+  tab = open_planner()
+
+  // The Wade is under water at this tide, and is refused all the same.
+  tab.type("Tide", "400")
+  for (x, y, warning, reason) in [
+    (189, 180, "Drying ground", "That ground dries at low water."),
+    (200, 114, "Shipping lane", "Moorings aren't allowed in the shipping lane."),
+    (220, 75, "Land", "That's dry land."),
+    (224, 102, "Too close to 2", "It would foul mooring 2, less than 100 m away."),
+  ] {
+    carry(tab, "Mooring 1", x, y)
+    expect tab.texts(css(".sounder.refused")) == [warning]
+    tab.pointer_up()
+    expect tab.is_visible("{reason} Receiver 1 is back where it was.")
+    expect drawn_at(tab, 1) == (214, 59)
+  }
+}
+
+test "a receiver that misses the chart goes back on the boat" {
+  tab = open_planner()
+  tab.drag("Receiver 9", css("h1"))
+  expect tab.is_visible("That's off the chart. Receiver 9 is back on the boat.")
+  expect tab.is_visible("On the boat: 10 of 14")
+}
+
+test "a mooring that's dragged to the boat is brought aboard" {
+  tab = open_planner()
+  tab.drag("Mooring 4", css("#deck"))
+  expect tab.texts(css(".mooring")) == ["1", "2", "3"] and tab.is_visible("On the boat: 11 of 14")
+}
+
+test "the verdict follows a drag, and an interrupted one leaves nothing behind" {
+  tab = open_planner()
+  tab.finger_down("Mooring 1", 11.0, 11.0)
+  (left, top) = pixels_to(tab, 216, 49)
+  tab.finger_move(css("#chart"), left, top)
+  expect verdict(tab) == "Gate closed"
+  tab.cancel_touch()
+  expect verdict(tab) == "Gate open" and drawn_at(tab, 1) == (214, 59)
+}
+
+test "a second finger doesn't take over a drag" {
+  tab = open_planner()
+  (left, top) = pixels_to(tab, 216, 49)
+  tab.finger_down("Mooring 1", 11.0, 11.0)
+  tab.finger_down("Mooring 2", 11.0, 11.0, finger: 2)
+  tab.finger_move(css("#chart"), left + 90.0, top, finger: 2)
+  tab.finger_up(finger: 2)
+  tab.finger_move(css("#chart"), left, top)
+  tab.finger_up()
+  expect drawn_at(tab, 1) == (216, 49) and drawn_at(tab, 2) == (222, 102)
+}
+
+test "a mooring lands under the pointer when the chart is zoomed in" {
+  tab = open_planner()
+  tab.click("Zoom in")
+  drop_at(tab, "Mooring 2", 180, 100)
+  tab.click("Show all")
+  expect drawn_at(tab, 2) == (180, 100)
+}

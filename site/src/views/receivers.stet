@@ -1,0 +1,90 @@
+// The receivers, as numbered buoys on the chart and on the boat's deck.
+import ../hand
+import ../planner
+import ../point { middle_of }
+import ../rules/grid { Square, columns, rows }
+import ../rules/plan { Receiver, receiver_count }
+import ../words
+
+view Buoy(receiver: Receiver, ...button) {
+  <button
+    class="plain buoy"
+    class.selected={hand.selected == receiver}
+    on.pointerdown={
+      // Otherwise the chart would pan under it.
+      event.stop_propagation()
+      hand.grab(receiver, event)
+    }
+    on.pointermove={hand.drag(event)}
+    on.pointerup={hand.release(event)}
+    on.pointercancel={hand.let_go()}
+    ...
+  >
+    "{receiver}"
+  </button>
+}
+
+// `zoom` is how far the chart is enlarged, which the buoys undo to keep their size.
+pub view Moorings(zoom: F64) {
+  for receiver in 1..=receiver_count {
+    carried_to = if hand.load is some(load) and load.receiver == receiver {
+      load.place
+    } else {
+      none
+    }
+    if (carried_to else planner.layout.mooring(receiver)) is some(square) {
+      <div
+        class="mooring"
+        class.carried={carried_to is not none}
+        style.left="{middle_of(square).x * 100.0 / F64(columns)}%"
+        style.top="{middle_of(square).y * 100.0 / F64(rows)}%"
+        style.scale="{1.0 / zoom}"
+      >
+        <Buoy receiver={receiver} aria-label="Mooring {receiver}"/>
+        if carried_to is not none { <Sounder receiver={receiver} square={square}/> }
+      </div>
+    }
+  }
+}
+
+// Says what's under a receiver that's being carried.
+view Sounder(receiver: Receiver, square: Square) {
+  live refusal = planner.layout.refusal(planner.chart, receiver, square)
+
+  <span
+    class="sounder"
+    class.refused={@refusal is not none}
+    class.leftward={square.x > columns * 2 / 3}
+    role="status"
+  >
+    if @refusal is some(refusal) {
+      {words.obstacle(refusal)}
+    } else {
+      "{words.meters(planner.chart.depth(square, 0))} deep"
+    }
+  </span>
+}
+
+pub view Deck(children: view()) {
+  <section id="deck" aria-label="The boat">
+    <div>
+      <h2>"On the boat: {receiver_count - planner.layout.moored().size} of {receiver_count}"</h2>
+      <div class="rack">
+        for receiver in 1..=receiver_count {
+          <Buoy
+            receiver={receiver}
+            id="receiver-{receiver}"
+            class.away={planner.layout.mooring(receiver) is not none}
+            aria-label="Receiver {receiver}"
+          />
+        }
+      </div>
+    </div>
+    children()
+  </section>
+  if hand.load is some(load) and load.place is none {
+    <span class="buoy in-air" style.left="{hand.dragged_to.x}px" style.top="{hand.dragged_to.y}px">
+      "{load.receiver}"
+    </span>
+  }
+}
