@@ -1,11 +1,13 @@
 import widgets/toasts
+import ./hand
 import ./views/board { Board, Legend }
 import ./views/controls { Controls }
 import ./views/receivers { Deck }
+import ./views/selection { Selection }
 import ./views/verdict { Verdict }
 
 view Page() {
-  <main class="dark">
+  <main class="dark" on.keydown.escape={hand.let_go()}>
     <header>
       <hgroup>
         <h1>"Listening Gate Planner"</h1>
@@ -14,7 +16,7 @@ view Page() {
     </header>
     <div class="chart-table">
       <Board/>
-      <Deck><p class="muted">"Drag a receiver onto the water."</p></Deck>
+      <Deck><Selection/></Deck>
       <Legend/>
     </div>
     <aside>

@@ -3,13 +3,16 @@
 import page
 import widgets/toasts
 import ./planner
-import ./point { Point, middle_of }
+import ./point { Point }
 import ./rules/grid { Square, columns, rows, square_at }
 import ./rules/plan { Plan, Receiver }
 import ./words
 
 // A press that moves fewer pixels than this is a click.
 const drag_threshold = 4.0
+
+// An arrow key moves a receiver by one square, or by this many with Shift.
+const long_step = 10
 
 // `place` is none while it's off the chart.
 pub data Load { receiver: Receiver, place: Square? }
@@ -22,8 +25,13 @@ pub var selected: Receiver? = none
 pub var load: Load? = none
 var grip: Grip? = none
 
+// Where in the window the chart itself was pressed.
+var pressed_at: Point? = none
+
 // Where in the window a dragged receiver is.
 pub var dragged_to = Point { x: 0, y: 0 }
+
+pub live is_carrying_by_keys = @load is not none and @grip is none
 
 // The plan as it would be if the load were put down now.
 pub live previewed = with_load(planner.layout, @load)
@@ -33,9 +41,7 @@ fn with_load(take layout: Plan, carried: Load?) -> Plan {
   layout
 }
 
-pub fn select(receiver: Receiver?) { @selected = receiver }
-
-pub fn let_go() { (@load, @grip) = (none, none) }
+pub fn let_go() { (@load, @grip, @pressed_at) = (none, none, none) }
 
 // A pointer that's lifted over another window may never be reported.
 task let_go_on_leaving {
@@ -59,6 +65,7 @@ pub fn bring_aboard(receiver: Receiver) {
   let_go()
   planner.bring_aboard(receiver)
   @selected = none
+  Window.focus("receiver-{receiver}")
 }
 
 fn in_window(event: PointerEvent) -> Point { Point { x: event.client_x, y: event.client_y } }
@@ -100,4 +107,71 @@ pub fn release(event: PointerEvent) {
   if @grip?.pointer != event.id { return }
   carried = @load else return let_go()
   if is_over("#deck", @dragged_to) { bring_aboard(carried.receiver) } else { put_down(carried) }
+}
+
+// A click on the chart moors the selected receiver, if that's still aboard. A press that pans or
+// pinches the chart isn't a click.
+pub fn press_chart(event: PointerEvent) {
+  @pressed_at = if event.button == 0 and @pressed_at is none { in_window(event) } else { none }
+}
+
+pub fn release_chart(event: PointerEvent) {
+  start = @pressed_at.take() else return
+  if @grip is not none or start.distance_to(in_window(event)) >= drag_threshold { return }
+  if @selected is some(receiver) and planner.layout.mooring(receiver) is none {
+    put_down(Load { receiver, place: square_under(start) })
+  } else {
+    @selected = none
+  }
+}
+
+// Enter picks a receiver up, and then puts it down.
+pub fn toggle(receiver: Receiver) {
+  if @grip is not none { return }
+  if @load is some(carried) and carried.receiver == receiver {
+    put_down(carried)
+  } else {
+    nudge(receiver, 0, 0)
+  }
+}
+
+pub fn press_key(receiver: Receiver, event: KeyEvent) {
+  if @grip is not none or event.ctrl or event.meta or event.alt { return }
+  step = if event.shift { long_step } else { 1 }
+  match event.key {
+    "ArrowLeft" => nudge(receiver, -step, 0)
+    "ArrowRight" => nudge(receiver, step, 0)
+    "ArrowUp" => nudge(receiver, 0, -step)
+    "ArrowDown" => nudge(receiver, 0, step)
+    "Delete" | "Backspace" => bring_aboard(receiver)
+    else => return
+  }
+
+  event.prevent_default()
+  event.stop_propagation()
+}
+
+// The keys can't reach a receiver that has lost the focus, so it goes back.
+pub fn lose_focus() {
+  if @grip is none { @load = none }
+}
+
+fn nudge(receiver: Receiver, dx: Int, dy: Int) {
+  from = carried_to(receiver) else planner.layout.mooring(receiver) else middle_of_frame()
+  @selected = receiver
+  @load = Load {
+    receiver,
+    place: square_at((from.x + dx).clamp(0, columns - 1), (from.y + dy).clamp(0, rows - 1)),
+  }
+}
+
+// This is none unless the receiver is being carried over the chart.
+pub fn carried_to(receiver: Receiver) -> Square? {
+  if @load is some(carried) and carried.receiver == receiver { carried.place } else { none }
+}
+
+fn middle_of_frame() -> Square {
+  box = page.rect("#frame") else panic("the chart isn't drawn")
+  square_under(Point { x: box.x + box.width / 2.0, y: box.y + box.height / 2.0 })
+    else panic("the chart fills its frame")
 }

@@ -81,3 +81,66 @@ test "a mooring lands under the pointer when the chart is zoomed in" {
   tab.click("Show all")
   expect drawn_at(tab, 2) == (180, 100)
 }
+
+test "Escape ends a drag, and lifting the pointer then moves nothing" {
+  tab = open_planner()
+  carry(tab, "Mooring 1", 150, 60)
+  tab.press("escape")
+  point_at_square(tab, 140, 60)
+  tab.pointer_up()
+  expect drawn_at(tab, 1) == (214, 59)
+}
+
+test "a click on a receiver and one on the chart moor it, and another click doesn't move it" {
+  tab = open_planner()
+  tab.click("Receiver 7")
+  for x in [140, 100] {
+    point_at_square(tab, x, 60)
+    tab.pointer_down()
+    tab.pointer_up()
+    expect drawn_at(tab, 7) == (140, 60)
+  }
+
+  tab.click("Mooring 7")
+  expect drawn_at(tab, 7) == (140, 60)
+  tab.click("Bring aboard")
+  expect not tab.is_visible("Mooring 7") and tab.is_focused("Receiver 7")
+}
+
+test "panning and zooming don't moor the selected receiver" {
+  tab = open_planner()
+  tab.click("Receiver 7")
+  tab.click("Zoom in")
+  point_at_square(tab, 150, 102)
+  tab.pointer_down()
+  point_at_square(tab, 170, 102)
+  tab.pointer_up()
+  expect tab.is_visible("On the boat: 10 of 14") and tab.count(css(".toast")) == 0
+}
+
+test "the keys carry a mooring across the lane, but can't leave it there" {
+  tab = open_planner()
+  tab.focus("Mooring 2")
+  for key in ["shift+down", "down", "down", "enter"] { tab.press(key) }
+  expect tab.has_text(css(".toast"), "shipping lane") and drawn_at(tab, 2) == (222, 102)
+
+  for key in ["shift+down", "shift+down", "shift+right", "left", "up", "enter", "escape"] {
+    tab.press(key)
+  }
+
+  expect drawn_at(tab, 2) == (231, 121)
+
+  tab.press("delete")
+  expect tab.is_visible("On the boat: 11 of 14")
+}
+
+test "the keys take a receiver from the boat, and it goes back if the focus leaves it" {
+  tab = open_planner()
+  tab.press_in("Receiver 5", "enter")
+  expect tab.is_visible("Mooring 5")
+  tab.press("tab")
+  expect not tab.is_visible("Mooring 5")
+
+  for key in ["enter", "shift+up", "enter", "tab"] { tab.press(key) }
+  expect tab.is_visible("Mooring 6") and tab.is_visible("On the boat: 9 of 14")
+}

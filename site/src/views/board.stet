@@ -1,5 +1,6 @@
 // The chart with everything on it, in a frame that pans and zooms.
 import extra/zoomable { Zoom, Zoomable }
+import ../hand
 import ./listening { Glows, Thread }
 import ./receivers { Moorings }
 import ./seabed { Seabed }
@@ -7,8 +8,16 @@ import ./seabed { Seabed }
 pub view Board() {
   var zoom = Zoom.new()
 
-  <Zoomable label="Chart" id="frame" class="frame" most={4.0} zoom={edit @zoom}>
-    <div id="chart">
+  <Zoomable
+    label="Chart"
+    id="frame"
+    class="frame"
+    most={4.0}
+    zoom={edit @zoom}
+    on.pointerup={hand.release_chart(event)}
+    on.pointercancel={hand.let_go()}
+  >
+    <div id="chart" on.pointerdown={hand.press_chart(event)}>
       <Seabed/>
       <Glows/>
       <Thread/>

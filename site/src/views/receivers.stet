@@ -18,6 +18,9 @@ view Buoy(receiver: Receiver, ...button) {
     on.pointermove={hand.drag(event)}
     on.pointerup={hand.release(event)}
     on.pointercancel={hand.let_go()}
+    on.click={if event.click_count == 0 { hand.toggle(receiver) }}
+    on.keydown={hand.press_key(receiver, event)}
+    on.blur={hand.lose_focus()}
     ...
   >
     "{receiver}"
@@ -27,11 +30,7 @@ view Buoy(receiver: Receiver, ...button) {
 // `zoom` is how far the chart is enlarged, which the buoys undo to keep their size.
 pub view Moorings(zoom: F64) {
   for receiver in 1..=receiver_count {
-    carried_to = if hand.load is some(load) and load.receiver == receiver {
-      load.place
-    } else {
-      none
-    }
+    carried_to = hand.carried_to(receiver)
     if (carried_to else planner.layout.mooring(receiver)) is some(square) {
       <div
         class="mooring"

@@ -1,0 +1,32 @@
+// Beside the rack: what to do next, or what can be done with the selected receiver.
+import ../hand
+import ../planner
+import ../rules/grid { Square }
+import ../rules/plan { Receiver }
+import ../words
+
+pub view Selection() {
+  <div class="selection">
+    if hand.is_carrying_by_keys {
+      <p>"The arrow keys move it, faster with Shift. Enter moors it, and Escape puts it back."</p>
+    } else if hand.selected is some(receiver) {
+      if planner.layout.mooring(receiver) is some(square) {
+        <Moored receiver={receiver} square={square}/>
+      } else {
+        <p>"Drag receiver {receiver} onto the water, or click where it should go."</p>
+      }
+    } else {
+      <p>
+        "Drag a receiver onto the water to cut the fish's thread. Drag it back here to bring it aboard."
+      </p>
+    }
+  </div>
+}
+
+view Moored(receiver: Receiver, square: Square) {
+  <p>
+    <strong>"Mooring {receiver}"</strong>
+    " {words.meters(planner.chart.depth(square, 0))} at low water"
+  </p>
+  <button class="small" on.click={hand.bring_aboard(receiver)}>"Bring aboard"</button>
+}
