@@ -15,6 +15,7 @@ pub fn glow_path(listener: Listener, range: Range) -> Text {
 }
 
 fn distance_from_rim(range: Range, mooring: Square, square: Square) -> F64 {
-  (across, down) = (F64((square.x - mooring.x).abs()), F64((square.y - mooring.y).abs()))
-  (F64(range) / F64(square_meters) - (across + 0.5).hypot(down + 0.5)).abs()
+  (across, down) =
+    (F64((square.x - mooring.x).abs()) + 0.5, F64((square.y - mooring.y).abs()) + 0.5)
+  (F64(range) / F64(square_meters) - (across * across + down * down).sqrt()).abs()
 }

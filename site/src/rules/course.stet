@@ -15,59 +15,72 @@ const straight_length = 5
 const diagonal_length = 7
 const least_effort = 20
 
-// A square to go on from, with the least that a whole route through it could cost.
-data Lead { square: Square, estimate: Int }
-
-// This is an A* search. It returns no squares if it finds no way out.
+// This is Dijkstra's search. It returns no squares if it finds no way out.
 pub fn wary_course(chart: Chart, open: Grid<Bool>) -> List<Square> {
   room = room_in(open)
-  var costs = Grid.filled(i32.max_value())
-  var came_from = Grid<Square?>.filled(none)
-  var leads = Heap<Lead>()
+  var search = Search {}
   for y in 0..rows {
-    square = Square { x: 0, y }
-    if not open.at(square) { continue }
-    costs.set(square, 0)
-    leads.push(Lead { square, estimate: least_to_sea(square) }, is_better)
+    if open.at(Square { x: 0, y }) { search.reach(Square { x: 0, y }, 0, none) }
   }
 
-  while leads.pop(is_better) is some(Lead { square, estimate }) {
-    if is_sea(square) { return trail_to(square, came_from) }
-    if estimate > costs.at(square) + least_to_sea(square) { continue }
+  while search.cheapest() is some(square) {
+    if is_sea(square) { return search.trail_to(square) }
 
+    so_far = search.costs.at(square)
+    rate = effort(room.at(square), chart.depth(square, 0))
     for (dx, dy) in headings {
       next = square_at(square.x + dx, square.y + dy) else continue
-      length = if dx == 0 or dy == 0 { straight_length } else { diagonal_length }
-      cost = costs.at(square) + length * effort(room.at(next), chart.depth(next, 0))
-      if cost >= costs.at(next) or not can_step(open, square, next) { continue }
-      costs.set(next, i32(cost))
-      came_from.set(next, square)
-      leads.push(Lead { square: next, estimate: cost + least_to_sea(next) }, is_better)
+      cost = so_far + rate * (if dx == 0 or dy == 0 { straight_length } else { diagonal_length })
+      if cost < search.costs.at(next) and can_step(open, square, next) {
+        search.reach(next, cost, square)
+      }
     }
   }
 
   []
 }
 
-fn is_better(a: Lead, b: Lead) -> Bool { a.estimate < b.estimate }
+// The squares wait in bands of cost, which is much quicker than a heap. No step costs less than a
+// band is wide, so the order within one doesn't matter.
+type Search {
+  costs: Grid<i32> = Grid.filled(i32.max_value()),
+  came_from: Grid<Square?> = Grid.filled(none),
+  bands: List<List<Square>> = [],
+  lowest_band: Size = 0,
+}
+
+fn Search.reach(edit self, square: Square, cost: Int, from: Square?) {
+  @costs.set(square, i32(cost))
+  @came_from.set(square, from)
+  band = cost / (least_effort * straight_length)
+  while @bands.size <= band { @bands.push([]) }
+  @bands[band].push(square)
+}
+
+fn Search.cheapest(edit self) -> Square? {
+  while @lowest_band < @bands.size {
+    if @bands[@lowest_band].pop() is some(square) { return square }
+    @lowest_band += 1
+  }
+
+  none
+}
+
+fn Search.trail_to(self, end: Square) -> List<Square> {
+  var trail: List<Square> = [end]
+  while @came_from.at(trail[trail.size - 1]) is some(before) { trail.push(before) }
+  trail.reversed()
+}
 
 fn effort(room: Int, depth: Int) -> Int {
   squeeze = enough_room - room
   least_effort + squeeze * squeeze + max(enough_depth - depth, 0) / 40
 }
 
-fn least_to_sea(from: Square) -> Int { (columns - 1 - from.x) * straight_length * least_effort }
-
-fn trail_to(end: Square, came_from: Grid<Square?>) -> List<Square> {
-  var trail: List<Square> = [end]
-  while came_from.at(trail[trail.size - 1]) is some(before) { trail.push(before) }
-  trail.reversed()
-}
-
 // How many steps each square is from the nearest one that isn't open. One sweep carries the
 // distances down and to the right, and another carries them back.
-fn room_in(open: Grid<Bool>) -> Grid<Int> {
-  var room = Grid.filled_by(square => if open.at(square) { enough_room } else { 0 })
+fn room_in(open: Grid<Bool>) -> Grid<u8> {
+  var room = Grid.filled_by(square => if open.at(square) { u8(enough_room) } else { 0 })
   for y in 0..rows {
     for x in 0..columns { carry_room(edit room, Square { x, y }, -1) }
   }
@@ -79,7 +92,7 @@ fn room_in(open: Grid<Bool>) -> Grid<Int> {
   room
 }
 
-fn carry_room(edit room: Grid<Int>, square: Square, side: Int) {
+fn carry_room(edit room: Grid<u8>, square: Square, side: Int) {
   if room.at(square) == 0 { return }
   across = square_at(square.x + side, square.y) else square
   down = square_at(square.x, square.y + side) else square
