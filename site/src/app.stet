@@ -1,18 +1,21 @@
 import widgets/toasts
-import ./hand
+import widgets/tooltips
+import ./commands
 import ./views/board { Board, Legend }
 import ./views/controls { Controls }
 import ./views/receivers { Deck }
 import ./views/selection { Selection }
+import ./views/toolbar { Toolbar }
 import ./views/verdict { Verdict }
 
 view Page() {
-  <main class="dark" on.keydown.escape={hand.let_go()}>
+  <main class="dark" on.keydown={commands.press(event)}>
     <header>
       <hgroup>
         <h1>"Listening Gate Planner"</h1>
         <p>"Moor fourteen receivers so that no tagged sturgeon reaches the sea unheard."</p>
       </hgroup>
+      <Toolbar/>
     </header>
     <div class="chart-table">
       <Board/>
@@ -24,5 +27,6 @@ view Page() {
       <Controls/>
     </aside>
     <toasts.ToastList/>
+    <tooltips.Tooltips/>
   </main>
 }

@@ -1,5 +1,5 @@
 // What the page tests share: ways to work the page, and to read back what it shows.
-import test_tabs { BrowserTab, css, open_blank_tab, wait }
+import test_tabs { BrowserTab, css, open_blank_tab }
 import ./drawing/paths { covers, points_of }
 import ./point { Point }
 
@@ -57,3 +57,16 @@ pub fn drawn_at(tab: BrowserTab, receiver: Int) -> (Int, Int) {
     ((buoy.y + buoy.height / 2.0 - chart.y) / scale).to_int_clamped(),
   )
 }
+
+// Opens the page with receivers 1, 2 and so on already moored at these squares.
+pub fn open_with(places: [(Int, Int)]) -> BrowserTab {
+  var saved = List<Text>()
+  for i, (x, y) in places { saved.push("\{\"receiver\":{i + 1},\"x\":{x},\"y\":{y}}") }
+
+  tab = open_blank_tab()
+  tab.store(:local, "moorings", "[{saved.join(",")}]")
+  tab.visit("/")
+  tab
+}
+
+pub fn moorings(tab: BrowserTab) -> List<Text> { tab.texts(css(".mooring")) }

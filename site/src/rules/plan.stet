@@ -106,3 +106,17 @@ pub fn Plan.bring_aboard(edit self, receiver: Receiver) {
 
   @moorings[receiver - 1] = none
 }
+
+// Makes a plan from a list that may have come from anywhere, leaving aboard any that are refused.
+pub fn Plan.of(chart: Chart, wanted: [Mooring]) -> Plan {
+  claim result.is_safe(chart)
+
+  var plan = Plan()
+  for mooring in wanted {
+    invariant plan.is_safe(chart)
+
+    _ = plan.moor(chart, mooring.receiver, mooring.square)
+  }
+
+  plan
+}
