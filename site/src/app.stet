@@ -7,6 +7,7 @@ import ./views/receivers { Deck }
 import ./views/selection { Selection }
 import ./views/toolbar { Toolbar }
 import ./views/verdict { Verdict }
+import ./views/weak_links { WeakLinks }
 
 view Page() {
   <main class="dark" on.keydown={commands.press(event)}>
@@ -25,6 +26,7 @@ view Page() {
     <aside>
       <Verdict/>
       <Controls/>
+      <WeakLinks/>
     </aside>
     <toasts.ToastList/>
     <tooltips.Tooltips/>

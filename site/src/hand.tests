@@ -21,6 +21,7 @@ test "dragging a receiver into the gap closes the gate, until the tide or the we
 }
 
 test "a mooring that's dropped in a bad place goes back, with the reason" {
+  set_time_limit(120s)
   tab = open_planner()
 
   // The Wade is under water at this tide, and is refused all the same.

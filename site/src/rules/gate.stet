@@ -149,10 +149,27 @@ pub fn Gate.strength(self) -> Strength {
       weak_links.has(it) == (it < receiver and @has_unheard_route(it))
     }
 
-    if not @is_closed(lost: receiver) { weak_links.push(receiver) }
+    if @plan.mooring(receiver) is none {
+      proof one_aboard_is_not_missed(self, receiver)
+    } else if not @is_closed(lost: receiver) {
+      weak_links.push(receiver)
+    }
   }
 
   :closed(weak_links)
+}
+
+proof fn one_aboard_is_not_missed(gate: Gate, receiver: Receiver) {
+  require gate.plan.mooring(receiver) is none
+  claim if gate.has_unheard_route(receiver) { gate.has_unheard_route(none) }
+
+  prove every square: Square {
+    gate.is_unheard(receiver, square) == gate.is_unheard(none, square)
+  }
+
+  prove every route: List<Square> {
+    if gate.is_unheard_route(receiver, route) { gate.is_unheard_route(none, route) }
+  }
 }
 
 // Shrinking the range never improves coverage: whatever was unheard stays unheard.

@@ -1,5 +1,24 @@
+.board { position: relative; }
 .frame { border-radius: 10px; overflow: hidden; box-shadow: 0 0 0 1px var(--line); }
 #chart { position: relative; width: 100%; user-select: none; }
+
+.supposing {
+  position: absolute;
+  top: 8px;
+  left: 50%;
+  translate: -50%;
+  display: flex;
+  align-items: center;
+  gap: 12px;
+  margin: 0;
+  padding: 4px 4px 4px 14px;
+  border: 1px solid var(--weak);
+  border-radius: 10px;
+  background: var(--night);
+  color: var(--weak);
+  font-size: 0.85rem;
+  white-space: nowrap;
+}
 
 .legend {
   display: flex;

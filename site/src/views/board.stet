@@ -1,6 +1,7 @@
 // The chart with everything on it, in a frame that pans and zooms.
 import extra/zoomable { Zoom, Zoomable }
 import ../hand
+import ../losses
 import ./listening { Glows, Thread }
 import ./receivers { Moorings }
 import ./seabed { Seabed }
@@ -8,22 +9,30 @@ import ./seabed { Seabed }
 pub view Board() {
   var zoom = Zoom.new()
 
-  <Zoomable
-    label="Chart"
-    id="frame"
-    class="frame"
-    most={4.0}
-    zoom={edit @zoom}
-    on.pointerup={hand.release_chart(event)}
-    on.pointercancel={hand.let_go()}
-  >
-    <div id="chart" on.pointerdown={hand.press_chart(event)}>
-      <Seabed/>
-      <Glows/>
-      <Thread/>
-      <Moorings zoom={@zoom.scale}/>
-    </div>
-  </Zoomable>
+  <div class="board">
+    <Zoomable
+      label="Chart"
+      id="frame"
+      class="frame"
+      most={4.0}
+      zoom={edit @zoom}
+      on.pointerup={hand.release_chart(event)}
+      on.pointercancel={hand.let_go()}
+    >
+      <div id="chart" on.pointerdown={hand.press_chart(event)}>
+        <Seabed/>
+        <Glows/>
+        <Thread/>
+        <Moorings zoom={@zoom.scale}/>
+      </div>
+    </Zoomable>
+    if losses.lost is some(lost) {
+      <p class="supposing">
+        "Supposing that receiver {lost} is lost"
+        <button class="small" on.click={losses.toggle(lost)}>"Put it back"</button>
+      </p>
+    }
+  </div>
 }
 
 table Key | label: Str {

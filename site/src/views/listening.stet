@@ -2,6 +2,7 @@
 import ../drawing/glow { glow_path }
 import ../drawing/outline { line_through }
 import ../fish
+import ../losses
 import ../point { middle_of }
 import ../rules/conditions { Range }
 import ../rules/gate { Listener }
@@ -33,7 +34,9 @@ view Glow(listener: Listener, range: Range) {
       <stop offset="1" stop-opacity="0.17"/>
     </radialGradient>
     <circle class="paper-circle" cx={@middle.x} cy={@middle.y} r={@radius}/>
-    <path class="glow" d={glow_path(listener, range)} fill="url(#fade-{@receiver})"/>
+    if losses.lost != @receiver {
+      <path class="glow" d={glow_path(listener, range)} fill="url(#fade-{@receiver})"/>
+    }
   </g>
 }
 

@@ -20,6 +20,8 @@
   user-select: none;
 }
 
+.buoy.weak { background: var(--weak); }
+.buoy.lost { border: 1px dashed var(--weak); background: var(--night); color: var(--weak); }
 .buoy.away { border: 1px dashed #47607a; background: none; color: #8fa6bd; box-shadow: none; }
 .buoy.selected { box-shadow: 0 0 0 2px var(--night), 0 0 0 3.5px #fff; }
 .buoy.in-air { position: fixed; z-index: 10; translate: -50% -50%; pointer-events: none; }

@@ -1,5 +1,6 @@
 // The receivers, as numbered buoys on the chart and on the boat's deck.
 import ../hand
+import ../losses
 import ../planner
 import ../point { middle_of }
 import ../rules/grid { Square, columns, rows }
@@ -10,6 +11,8 @@ view Buoy(receiver: Receiver, ...button) {
   <button
     class="plain buoy"
     class.selected={hand.selected == receiver}
+    class.weak={losses.is_weak_link(receiver)}
+    class.lost={losses.lost == receiver}
     on.pointerdown={
       // Otherwise the chart would pan under it.
       event.stop_propagation()

@@ -1,5 +1,6 @@
 // Beside the rack: what to do next, or what can be done with the selected receiver.
 import ../hand
+import ../losses
 import ../planner
 import ../rules/grid { Square }
 import ../rules/plan { Receiver }
@@ -28,5 +29,8 @@ view Moored(receiver: Receiver, square: Square) {
     <strong>"Mooring {receiver}"</strong>
     " {words.meters(planner.chart.depth(square, 0))} at low water"
   </p>
+  <button class="small" aria-pressed={losses.lost == receiver} on.click={losses.toggle(receiver)}>
+    "Suppose lost"
+  </button>
   <button class="small" on.click={hand.bring_aboard(receiver)}>"Bring aboard"</button>
 }
