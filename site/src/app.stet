@@ -3,6 +3,7 @@ import widgets/tooltips
 import ./commands
 import ./views/board { Board, Legend }
 import ./views/controls { Controls }
+import ./views/outlook_grid { OutlookGrid }
 import ./views/receivers { Deck }
 import ./views/selection { Selection }
 import ./views/toolbar { Toolbar }
@@ -26,6 +27,7 @@ view Page() {
     <aside>
       <Verdict/>
       <Controls/>
+      <OutlookGrid/>
       <WeakLinks/>
     </aside>
     <toasts.ToastList/>

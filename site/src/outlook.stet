@@ -1,0 +1,43 @@
+// Tries the plan in every weather at every tide. That takes a moment, so it's done a piece at a
+// time, in between the person's moves.
+import ./hand
+import ./planner
+import ./rules/conditions { Conditions, Weather, tides }
+import ./rules/gate { Gate, Strength }
+import ./rules/plan { Plan }
+
+pub const all_conditions =
+  Weather.all.flat_map(weather => tides.map(tide => Conditions { weather, tide }))
+
+pub table Grade | label: Str {
+  open          | "Open"
+  fragile       | "Closed"
+  sturdy        | "Closed with any one lost"
+}
+
+// The grades are kept with the plan that they're for, so that an older plan's are never shown.
+var tried_plan = Plan()
+var tried = Map<Conditions, Grade>()
+
+pub live grades = if @tried_plan == planner.layout { @tried } else { Map<Conditions, Grade>() }
+pub live is_complete = @grades.size == all_conditions.size
+
+task try_each {
+  run while hand.load is none
+  restart on planner.layout
+
+  if @tried_plan != planner.layout { (@tried_plan, @tried) = (planner.layout, Map()) }
+  for trial in all_conditions {
+    if @tried.has(trial) { continue }
+    await sleep(10ms)
+    @tried[trial] = grade_of(Gate(planner.chart, @tried_plan, trial).strength())
+  }
+}
+
+fn grade_of(strength: Strength) -> Grade {
+  match strength {
+    :open => :open
+    :closed([]) => :sturdy
+    :closed(_) => :fragile
+  }
+}

@@ -1,0 +1,48 @@
+import test_tabs { BrowserTab, css, wait }
+import ./page_helpers { open_with, verdict }
+
+with test_tabs
+
+// Two rows of receivers across each of the three passages.
+const double_gate: List<(Int, Int)> = [
+  (216, 41), (216, 59), (221, 41), (221, 59),
+  (222, 97), (214, 108), (205, 128), (227, 98), (219, 108), (210, 128),
+  (214, 163), (218, 178), (219, 162), (223, 178),
+]
+
+fn summary(tab: BrowserTab) -> Text { tab.texts(css(".outlook p")).join("") }
+
+test "fourteen receivers are enough for every weather, every tide and any one loss" {
+  set_time_limit(120s)
+  tab = open_with(double_gate)
+  wait(1s)
+  expect summary(tab)
+    == "Closed in all 27 conditions, even with any one receiver lost. Load the boat!"
+  expect tab.count(css(".tile .sturdy")) == 27
+  expect tab.is_visible("In these conditions the gate holds, whichever one it is.")
+
+  // The old plan's grades go at once, before the new ones are known.
+  tab.click("Clear the chart")
+  expect tab.count(css(".tile .sturdy")) == 0
+  wait(1s)
+  expect summary(tab) == "Open in all 27 conditions."
+}
+
+test "each tile agrees with the verdict that it leads to" {
+  set_time_limit(120s)
+  tab = open_with([(216, 49), (222, 102), (206, 125)])
+  wait(1s)
+
+  // Nothing guards the Wade, and in rough weather one receiver can't span North Gut.
+  expect summary(tab)
+    == "Closed in 10 of 27 conditions. In 0 of those, it holds with any one receiver lost."
+  for (tile, expected) in [
+    ("Choppy, 2.0 m: Closed", "Gate closed"),
+    ("Calm, 2.5 m: Open", "Gate open"),
+    ("Calm, 0.0 m: Closed", "Gate closed"),
+    ("Rough, 0.0 m: Open", "Gate open"),
+  ] {
+    tab.click(tile)
+    expect verdict(tab) == expected
+  }
+}
