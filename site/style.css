@@ -18,7 +18,7 @@
 
 body, main.dark { min-height: 100dvh; background: var(--night); }
 
-h2 { margin: 0 0 6px; font-size: 0.88rem; font-weight: 600; letter-spacing: 0; }
+section h2 { margin: 0 0 6px; font-size: 0.88rem; font-weight: 600; letter-spacing: 0; }
 
 /* This marks a finding that isn't up to date until the move is over. */
 .waiting { opacity: 0.4; transition: opacity 0.2s; }

@@ -6,7 +6,7 @@ import ./rules/conditions { Conditions, Weather, tides }
 import ./rules/gate { Gate, Strength }
 import ./rules/plan { Plan }
 
-pub const all_conditions =
+const all_conditions =
   Weather.all.flat_map(weather => tides.map(tide => Conditions { weather, tide }))
 
 pub table Grade | label: Str {
@@ -20,7 +20,21 @@ var tried_plan = Plan()
 var tried = Map<Conditions, Grade>()
 
 pub live grades = if @tried_plan == planner.layout { @tried } else { Map<Conditions, Grade>() }
-pub live is_complete = @grades.size == all_conditions.size
+
+pub live summary = {
+  total = all_conditions.size
+  closed = @grades.count((_, grade) => grade != :open)
+  sturdy = @grades.count((_, grade) => grade == :sturdy)
+  if @grades.size < total {
+    "Trying all {total} conditions…"
+  } else if sturdy == total {
+    "Closed in all {total} conditions, even with any one receiver lost. Load the boat!"
+  } else if closed == 0 {
+    "Open in all {total} conditions."
+  } else {
+    "Closed in {closed} of {total} conditions. In {sturdy} of those, it holds with any one receiver lost."
+  }
+}
 
 task try_each {
   run while hand.load is none

@@ -10,13 +10,13 @@ const double_gate: List<(Int, Int)> = [
   (214, 163), (218, 178), (219, 162), (223, 178),
 ]
 
-fn summary(tab: BrowserTab) -> Text { tab.texts(css(".outlook p")).join("") }
+fn shown_summary(tab: BrowserTab) -> Text { tab.texts(css(".outlook p")).join("") }
 
 test "fourteen receivers are enough for every weather, every tide and any one loss" {
   set_time_limit(120s)
   tab = open_with(double_gate)
   wait(1s)
-  expect summary(tab)
+  expect shown_summary(tab)
     == "Closed in all 27 conditions, even with any one receiver lost. Load the boat!"
   expect tab.count(css(".tile .sturdy")) == 27
   expect tab.is_visible("In these conditions the gate holds, whichever one it is.")
@@ -25,7 +25,7 @@ test "fourteen receivers are enough for every weather, every tide and any one lo
   tab.click("Clear the chart")
   expect tab.count(css(".tile .sturdy")) == 0
   wait(1s)
-  expect summary(tab) == "Open in all 27 conditions."
+  expect shown_summary(tab) == "Open in all 27 conditions."
 }
 
 test "each tile agrees with the verdict that it leads to" {
@@ -34,7 +34,7 @@ test "each tile agrees with the verdict that it leads to" {
   wait(1s)
 
   // Nothing guards the Wade, and in rough weather one receiver can't span North Gut.
-  expect summary(tab)
+  expect shown_summary(tab)
     == "Closed in 10 of 27 conditions. In 0 of those, it holds with any one receiver lost."
   for (tile, expected) in [
     ("Choppy, 2.0 m: Closed", "Gate closed"),

@@ -1,24 +1,9 @@
 // A tile for each weather and tide, which shows how the gate does there and chooses it.
 import ../hand
-import ../outlook { Grade, all_conditions }
+import ../outlook { Grade }
 import ../planner
 import ../rules/conditions { Conditions, Weather, tides }
 import ../words
-
-live summary = {
-  total = all_conditions.size
-  closed = outlook.grades.count((_, grade) => grade != :open)
-  sturdy = outlook.grades.count((_, grade) => grade == :sturdy)
-  if not outlook.is_complete {
-    "Trying all {total} conditions…"
-  } else if sturdy == total {
-    "Closed in all {total} conditions, even with any one receiver lost. Load the boat!"
-  } else if closed == 0 {
-    "Open in all {total} conditions."
-  } else {
-    "Closed in {closed} of {total} conditions. In {sturdy} of those, it holds with any one receiver lost."
-  }
-}
 
 pub view OutlookGrid() {
   <section class="outlook" class.waiting={hand.load is not none}>
@@ -42,7 +27,7 @@ pub view OutlookGrid() {
         <li><span class="mark {grade.name}"></span>{grade.label}</li>
       }
     </ul>
-    <p>{@summary}</p>
+    <p>{outlook.summary}</p>
   </section>
 }
 

@@ -1,8 +1,10 @@
 import icons { Icon }
 import ../commands
 import ../planner
+import ./boat_list { BoatList }
 
 pub view Toolbar() {
+  var shows_positions = false
   live is_empty = planner.layout.moored().is_empty()
 
   <div class="row" style.gap="4px">
@@ -24,7 +26,11 @@ pub view Toolbar() {
       disabled={@is_empty}
       on.click={commands.perform(:clear)}
     />
+    <button class="primary" on.click={@shows_positions = true}>
+      <Icon name={icons.ship}/>"Positions"
+    </button>
   </div>
+  if @shows_positions { <BoatList on.close={@shows_positions = false}/> }
 }
 
 view Tool(label: Literal, icon: icons.Drawing, ...button) {

@@ -8,7 +8,7 @@
 }
 
 .open { --tone: var(--fish); }
-h2 { display: flex; align-items: center; gap: 10px; margin: 0 0 4px; color: var(--tone); font-size: 1.45rem; }
+.verdict h2 { display: flex; align-items: center; gap: 10px; margin: 0 0 4px; color: var(--tone); font-size: 1.45rem; }
 
 /* The verdict keeps its height, so that nothing below it moves in the middle of a drag. */
 p { min-height: 3lh; margin: 0; font-size: 0.9rem; }

@@ -1,0 +1,2 @@
+.boat-list { width: 38rem; }
+.stations { max-height: 55dvh; }

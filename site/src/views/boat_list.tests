@@ -1,0 +1,31 @@
+import test_tabs { css }
+import ../page_helpers { open_with }
+
+with test_tabs
+
+test "the positions are listed, copied and downloaded" {
+  tab = open_with([(216, 49), (222, 102), (205, 128)])
+  tab.press_in("Mooring 1", "delete")
+  tab.press_in("Mooring 2", "delete")
+  tab.type("Tide", "400")
+  tab.click("Positions")
+
+  // That's 3,212.5 m south and 5,137.5 m east of the corner, which is 1.735' and 4.146'.
+  expect tab.texts(css("tbody td")) == ["R03", "48°00.265' N", "012°15.854' W", "11.2 m"]
+
+  tab.click("Copy")
+  expect tab.copied()
+    == "Receiver\tLatitude\tLongitude\tDepth at low water\nR03\t48°00.265' N\t012°15.854' W\t11.2 m\n"
+
+  tab.click("Download GPX")
+  expect tab.downloads()[0].body
+    .contains(`<wpt lat="48.00442" lon="-12.26423"><name>R03</name></wpt>`)
+}
+
+test "an empty plan has nothing to copy" {
+  tab = open_with([])
+  tab.click("Positions")
+  expect tab.is_visible("No receiver is in the water yet.") and tab.is_disabled("Copy")
+  tab.click("Close")
+  expect not tab.is_visible("Copy")
+}
