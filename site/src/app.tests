@@ -54,3 +54,12 @@ test "the Scutes cast a shadow in receiver 4's glow" {
   expect not covers(path_of(tab, "path.dry"), 287, 60)
   expect glows_at(tab, 4, 255, 60) and not glows_at(tab, 4, 287, 60)
 }
+
+test "the help gives the model's figures, and closes" {
+  tab = open_tab("/")
+  tab.click("How it works")
+  expect tab.has_text(css("dialog"), "500 m in calm weather and 300 m in rough")
+  expect tab.has_text(css("dialog"), "It needs 0.5 m of water")
+  tab.press("escape")
+  expect tab.count(css("dialog")) == 0
+}

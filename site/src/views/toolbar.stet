@@ -2,9 +2,11 @@ import icons { Icon }
 import ../commands
 import ../planner
 import ./boat_list { BoatList }
+import ./help { Help }
 
 pub view Toolbar() {
   var shows_positions = false
+  var shows_help = false
   live is_empty = planner.layout.moored().is_empty()
 
   <div class="row" style.gap="4px">
@@ -26,10 +28,12 @@ pub view Toolbar() {
       disabled={@is_empty}
       on.click={commands.perform(:clear)}
     />
+    <Tool label="How it works" icon={icons.info} on.click={@shows_help = true}/>
     <button class="primary" on.click={@shows_positions = true}>
       <Icon name={icons.ship}/>"Positions"
     </button>
   </div>
+  if @shows_help { <Help on.close={@shows_help = false}/> }
   if @shows_positions { <BoatList on.close={@shows_positions = false}/> }
 }
 

@@ -1,0 +1,40 @@
+// Explains the model, so that nobody trusts a verdict further than it goes.
+import widgets/dialog
+import widgets/shortcuts
+import ../commands
+import ../rules/chart { swimming_depth }
+import ../rules/conditions { Weather }
+import ../rules/grid { square_meters }
+import ../rules/plan { least_spacing }
+import ../words
+
+pub view Help(on.close) {
+  <dialog.Dialog aria-label="How it works" style.width="38rem" on.close={on.close()}>
+    <h2>"How it works"</h2>
+    <p>
+      <strong>"The aim. "</strong>
+      "Close the gate. Then keep it closed in every weather and tide, and then with any one "
+      "receiver lost. Fourteen are enough."
+    </p>
+    <p>
+      <strong>"The sound. "</strong>
+      "A receiver hears for {Weather.calm.range} m in calm weather and {Weather.rough.range} m in "
+      "rough. Land blocks it, and so does a flat until the tide covers it. The chart is worked in "
+      "{square_meters} m squares, and one is heard only if all of it is in range."
+    </p>
+    <p>
+      <strong>"The fish. "</strong>
+      "It enters anywhere on the west edge and makes for the east edge. It needs "
+      "{words.meters(swimming_depth)} of water, and can slip through a gap of one square. The tide "
+      "stands still while it swims."
+    </p>
+    <p>
+      <strong>"The moorings. "</strong>
+      "They need ground that never dries, outside the shipping lane and {least_spacing} m apart. "
+      "Drag them, or Tab to one and use the arrow keys, with Shift for long steps. Enter moors it, "
+      "and Delete brings it aboard."
+    </p>
+    <shortcuts.Sheet commands={commands.all}/>
+    <footer><button class="primary" on.click={on.close()}>"Close"</button></footer>
+  </dialog.Dialog>
+}
