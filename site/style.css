@@ -17,6 +17,7 @@
 }
 
 body, main.dark { min-height: 100dvh; background: var(--night); }
+main dialog { background: var(--panel); }
 
 section h2 { margin: 0 0 6px; font-size: 0.88rem; font-weight: 600; letter-spacing: 0; }
 

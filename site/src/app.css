@@ -1,7 +1,7 @@
 /* The chart is as wide as it can be while all of it, and the deck below, stays in the window. */
 main {
   display: grid;
-  grid-template-columns: minmax(0, max(40rem, (100dvh - 170px) * 320 / 220)) 21rem;
+  grid-template-columns: minmax(0, max(44rem, (100dvh - 152px) * 320 / 220)) 21rem;
   place-content: start center;
   gap: 10px 20px;
   padding: 10px 20px;

@@ -22,13 +22,13 @@ view Page() {
     <div class="chart-table">
       <Board/>
       <Deck><Selection/></Deck>
-      <Legend/>
     </div>
     <aside>
       <Verdict/>
       <Controls/>
       <OutlookGrid/>
       <WeakLinks/>
+      <Legend/>
     </aside>
     <toasts.ToastList/>
     <tooltips.Tooltips/>

@@ -63,3 +63,9 @@ test "the help gives the model's figures, and closes" {
   tab.press("escape")
   expect tab.count(css("dialog")) == 0
 }
+
+test "the page fits a phone" {
+  tab = open_tab("/")
+  tab.resize(360, 740)
+  expect not tab.overflows_horizontally(css("html"))
+}

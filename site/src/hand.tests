@@ -55,7 +55,7 @@ test "a mooring that's dragged to the boat is brought aboard" {
 
 test "the verdict follows a drag, and an interrupted one leaves nothing behind" {
   tab = open_planner()
-  tab.finger_down("Mooring 1", 11.0, 11.0)
+  tab.finger_down("Mooring 1", 10.0, 10.0)
   (left, top) = pixels_to(tab, 216, 49)
   tab.finger_move(css("#chart"), left, top)
   expect verdict(tab) == "Gate closed"
@@ -66,8 +66,8 @@ test "the verdict follows a drag, and an interrupted one leaves nothing behind" 
 test "a second finger doesn't take over a drag" {
   tab = open_planner()
   (left, top) = pixels_to(tab, 216, 49)
-  tab.finger_down("Mooring 1", 11.0, 11.0)
-  tab.finger_down("Mooring 2", 11.0, 11.0, finger: 2)
+  tab.finger_down("Mooring 1", 10.0, 10.0)
+  tab.finger_down("Mooring 2", 10.0, 10.0, finger: 2)
   tab.finger_move(css("#chart"), left + 90.0, top, finger: 2)
   tab.finger_up(finger: 2)
   tab.finger_move(css("#chart"), left, top)

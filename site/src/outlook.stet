@@ -31,6 +31,8 @@ pub live summary = {
     "Closed in all {total} conditions, even with any one receiver lost. Load the boat!"
   } else if closed == 0 {
     "Open in all {total} conditions."
+  } else if sturdy == 0 {
+    "Closed in {closed} of {total} conditions, but in each a single lost receiver could open it."
   } else {
     "Closed in {closed} of {total} conditions. In {sturdy} of those, it holds with any one receiver lost."
   }

@@ -35,7 +35,7 @@ test "each tile agrees with the verdict that it leads to" {
 
   // Nothing guards the Wade, and in rough weather one receiver can't span North Gut.
   expect shown_summary(tab)
-    == "Closed in 10 of 27 conditions. In 0 of those, it holds with any one receiver lost."
+    == "Closed in 10 of 27 conditions, but in each a single lost receiver could open it."
   for (tile, expected) in [
     ("Choppy, 2.0 m: Closed", "Gate closed"),
     ("Calm, 2.5 m: Open", "Gate open"),

@@ -91,7 +91,7 @@ pub const names: List<Name> = [
   Name { text: "Long Holm", kind: :land, x: 184, y: 152, degrees: -14 },
   Name { text: "The Calf", kind: :land, x: 117, y: 82 },
   Name { text: "Beacon Ness", kind: :land, x: 219, y: 25 },
-  Name { text: "Wade Point", kind: :land, x: 221, y: 203 },
+  Name { text: "Wade Point", kind: :land, x: 221, y: 201 },
   Name { text: "Eel Rock", kind: :flat, x: 100, y: 149 },
   Name { text: "The Scutes", kind: :flat, x: 291, y: 88 },
   Name { text: "Tern Rock", kind: :flat, x: 262, y: 177 },
@@ -99,7 +99,7 @@ pub const names: List<Name> = [
   Name { text: "Samphire Flats", kind: :flat, x: 22, y: 143, degrees: 14 },
   Name { text: "Middle Ground", kind: :flat, x: 160, y: 85, degrees: -10 },
   Name { text: "The Wade", kind: :flat, x: 189, y: 182 },
-  Name { text: "North Gut", kind: :channel, x: 134, y: 55, degrees: -3 },
+  Name { text: "North Gut", kind: :channel, x: 134, y: 52, degrees: -3 },
   Name { text: "The Swatchway", kind: :channel, x: 134, y: 179, degrees: 8 },
   Name { text: "Shipping lane", kind: :channel, x: 140, y: 121.2, degrees: -9.5 },
 ]

@@ -2,6 +2,9 @@
 .frame { border-radius: 10px; overflow: hidden; box-shadow: 0 0 0 1px var(--line); }
 #chart { position: relative; width: 100%; user-select: none; }
 
+/* The zoom buttons sit on the south shore, where they hide no water. */
+.frame :global(:has(> [aria-label="Zoom in"])) { inset: auto 22% 3px auto; scale: 0.8; transform-origin: bottom right; }
+
 .supposing {
   position: absolute;
   top: 8px;
@@ -20,12 +23,18 @@
   white-space: nowrap;
 }
 
+@media (max-width: 600px) {
+  .supposing { position: static; translate: none; justify-content: space-between; margin-top: 10px; }
+}
+
 .legend {
-  display: flex;
-  flex-wrap: wrap;
-  gap: 4px 18px;
-  margin: 0;
-  padding: 0;
+  display: grid;
+  grid-auto-flow: column;
+  grid-template-rows: repeat(3, auto);
+  gap: 2px 18px;
+  margin: auto 0 0;
+  padding: 10px 0 0;
+  border-top: 1px solid var(--line);
   color: var(--muted-foreground);
   font-size: 0.78rem;
 }

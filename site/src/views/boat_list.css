@@ -1,2 +1,5 @@
-.boat-list { width: 38rem; }
-.stations { max-height: 55dvh; }
+.boat-list { width: 36rem; }
+
+/* The rows are close enough for all fourteen to show at once. */
+.stations { --row-background: var(--panel); }
+.stations :global(:is(th, td)) { height: auto; padding: 4px; }

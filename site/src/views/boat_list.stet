@@ -40,6 +40,7 @@ pub view BoatList(on.close) {
       table={@table}
       class="stations"
       label="Moorings"
+      cards={false}
       empty="No receiver is in the water yet."
     >
       view cell(station, field) {

@@ -12,7 +12,6 @@ pub view Help(on.close) {
   <dialog.Dialog aria-label="How it works" style.width="38rem" on.close={on.close()}>
     <h2>"How it works"</h2>
     <p>
-      <strong>"The aim. "</strong>
       "Close the gate. Then keep it closed in every weather and tide, and then with any one "
       "receiver lost. Fourteen are enough."
     </p>

@@ -10,6 +10,8 @@ stop { stop-color: var(--heard); }
 .thread { stroke-width: 0.65; }
 .spark { stroke: #fff1e0; stroke-width: 0.9; stroke-dasharray: 1.5 28.5; }
 
+@media (max-width: 600px) { .thread, .spark { stroke-width: 1.1; } }
+
 @media (prefers-reduced-motion: no-preference) {
   .spark { animation: swim 1.6s linear infinite; }
 }

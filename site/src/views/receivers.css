@@ -28,7 +28,7 @@
 
 /* A refused mooring is seen to slide back to where it was. */
 .mooring { position: absolute; width: 0; height: 0; transition: left 0.25s, top 0.25s; }
-.mooring .buoy { --size: 22px; position: absolute; translate: -50% -50%; }
+.mooring .buoy { --size: 20px; font-size: 11px; position: absolute; translate: -50% -50%; }
 .carried { z-index: 1; transition: none; }
 .carried .buoy { cursor: grabbing; }
 
@@ -48,6 +48,7 @@
 .refused { background: #b3261e; color: #fff; font-weight: 600; }
 
 #deck {
+  container-type: inline-size;
   display: flex;
   flex-wrap: wrap;
   align-items: center;
@@ -59,6 +60,11 @@
 }
 
 .rack { display: flex; flex-wrap: wrap; gap: 5px; }
+
+@container (max-width: 800px) {
+  .rack { gap: 2px; }
+  .rack .buoy { --size: 24px; }
+}
 
 @media (max-width: 600px) {
   #deck > div { width: 100%; }

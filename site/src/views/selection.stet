@@ -27,7 +27,7 @@ pub view Selection() {
 view Moored(receiver: Receiver, square: Square) {
   <p>
     <strong>"Mooring {receiver}"</strong>
-    " {words.meters(planner.chart.depth(square, 0))} at low water"
+    " {words.meters(planner.chart.depth(square, 0))} deep"
   </p>
   <button class="small" aria-pressed={losses.lost == receiver} on.click={losses.toggle(receiver)}>
     "Suppose lost"

@@ -13,7 +13,7 @@ pub view Verdict() {
 
   <section class="verdict" class.open={fish.escape is not none} role="status">
     if fish.escape is some(escape) {
-      <h2><Icon name={icons.fish}/>"Gate open{@without}"</h2>
+      <h2><Icon name={icons.fish_symbol}/>"Gate open{@without}"</h2>
       <p>
         "{@when}, a fish can swim {kilometers(escape).to_fixed(1)} km to sea unheard, "
         <strong>{words.passage(escape)}</strong>"."
