@@ -9,9 +9,10 @@ import ./views/selection { Selection }
 import ./views/toolbar { Toolbar }
 import ./views/verdict { Verdict }
 import ./views/weak_links { WeakLinks }
+import ./hand
 
 view Page() {
-  <main class="dark" on.keydown={commands.press(event)}>
+  <main class="dark" on.keydown={commands.press(event)} on.pointerup={hand.release(event)}>
     <header>
       <hgroup>
         <h1>"Listening Gate Planner"</h1>

@@ -23,6 +23,6 @@ pub fn perform(chosen: Action) {
     :undo => planner.step_back()
     :redo => planner.step_forward()
     :clear => planner.clear()
-    :cancel => {}
+    :cancel => hand.deselect()
   }
 }

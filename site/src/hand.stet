@@ -41,6 +41,8 @@ fn with_load(take layout: Plan, carried: Load?) -> Plan {
   layout
 }
 
+pub fn deselect() { @selected = none }
+
 pub fn let_go() { (@load, @grip, @pressed_at) = (none, none, none) }
 
 // A pointer that's lifted over another window may never be reported.
@@ -89,7 +91,8 @@ pub fn grab(receiver: Receiver, event: PointerEvent) {
   if event.button != 0 or (@grip is some(grip) and grip.pointer != event.id) { return }
   offset = Point { x: event.width / 2.0 - event.x, y: event.height / 2.0 - event.y }
   @grip = Grip { receiver, pointer: event.id, start: in_window(event), offset }
-  (@selected, @load) = (receiver, none)
+  @selected = receiver
+  if @load?.receiver != receiver { @load = none }
 }
 
 pub fn drag(event: PointerEvent) {
@@ -104,9 +107,13 @@ pub fn drag(event: PointerEvent) {
 }
 
 pub fn release(event: PointerEvent) {
-  if @grip?.pointer != event.id { return }
+  Grip { receiver, pointer, start, .. } = @grip else return
+  if pointer != event.id { return }
   carried = @load else return let_go()
-  if is_over("#deck", @dragged_to) { bring_aboard(carried.receiver) } else { put_down(carried) }
+  if carried.place is not none or not is_over("#deck", @dragged_to) { return put_down(carried) }
+
+  // A drag that begins and ends on the deck is a change of mind, or a click that slipped.
+  if is_over("#deck", start) { let_go() } else { bring_aboard(receiver) }
 }
 
 // A click on the chart moors the selected receiver, if that's still aboard. A press that pans or

@@ -145,3 +145,32 @@ test "the keys take a receiver from the boat, and it goes back if the focus leav
   for key in ["enter", "shift+up", "enter", "tab"] { tab.press(key) }
   expect tab.is_visible("Mooring 6") and tab.is_visible("On the boat: 9 of 14")
 }
+
+test "the pointer can take over a receiver that the keys are carrying" {
+  tab = open_planner()
+  tab.press_in("Receiver 5", "enter")
+  drop_at(tab, "Mooring 5", 140, 60)
+  expect tab.is_visible("On the boat: 9 of 14") and drawn_at(tab, 5) == (140, 60)
+}
+
+test "a click that slips on an empty place in the rack doesn't haul its mooring in" {
+  tab = open_planner()
+  tab.drag("Receiver 1", "Receiver 2")
+  expect tab.is_visible("On the boat: 10 of 14")
+}
+
+test "after Escape, a click on the chart moors nothing" {
+  tab = open_planner()
+  tab.click("Receiver 7")
+  tab.press("escape")
+  tab.click(css("#chart"))
+  expect tab.is_visible("On the boat: 10 of 14")
+}
+
+test "a zoomed chart follows a receiver that the keys are carrying" {
+  tab = open_planner()
+  tab.click("Zoom in")
+  tab.press_in("Receiver 4", "shift+up")
+  (frame, buoy) = (tab.bounding_box(css("#frame")), tab.bounding_box("Mooring 4"))
+  expect frame.x < buoy.x < frame.x + frame.width and frame.y < buoy.y
+}

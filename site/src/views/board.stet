@@ -2,12 +2,22 @@
 import extra/zoomable { Zoom, Zoomable }
 import ../hand
 import ../losses
+import ../rules/grid { columns, rows }
 import ./listening { Glows, Thread }
 import ./receivers { Moorings }
 import ./seabed { Seabed }
 
 pub view Board() {
   var zoom = Zoom.new()
+
+  task follow_the_keys {
+    run while hand.is_carrying_by_keys
+    restart on hand.load
+
+    square = hand.load?.place else return
+    @zoom =
+      Zoom.new(scale: @zoom.scale, x: F64(square.x) / F64(columns), y: F64(square.y) / F64(rows))
+  }
 
   <div class="board">
     <Zoomable

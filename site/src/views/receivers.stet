@@ -19,7 +19,6 @@ view Buoy(receiver: Receiver, ...button) {
       hand.grab(receiver, event)
     }
     on.pointermove={hand.drag(event)}
-    on.pointerup={hand.release(event)}
     on.pointercancel={hand.let_go()}
     on.click={if event.click_count == 0 { hand.toggle(receiver) }}
     on.keydown={hand.press_key(receiver, event)}
