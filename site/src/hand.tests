@@ -174,3 +174,12 @@ test "a zoomed chart follows a receiver that the keys are carrying" {
   (frame, buoy) = (tab.bounding_box(css("#frame")), tab.bounding_box("Mooring 4"))
   expect frame.x < buoy.x < frame.x + frame.width and frame.y < buoy.y
 }
+
+test "a mooring's depth is given at low water, whatever the tide" {
+  tab = open_planner()
+  tab.type("Tide", "400")
+  carry(tab, "Mooring 3", 205, 128)
+  expect tab.texts(css(".sounder")) == ["11.2 m deep"]
+  tab.pointer_up()
+  expect tab.texts(css(".selection p")) == ["Mooring 3 11.2 m deep"]
+}

@@ -46,3 +46,14 @@ test "each tile agrees with the verdict that it leads to" {
     expect verdict(tab) == expected
   }
 }
+
+test "a gate that's doubled everywhere but the Wade can spare a receiver only while that's shut" {
+  set_time_limit(120s)
+  tab = open_with(double_gate[..10] + [(216, 170)])
+  wait(1s)
+
+  // The Wade is shut at five tides. One receiver spans it at the other four in calm weather, and at
+  // three in choppy, when it falls just short of the shore at high water.
+  expect shown_summary(tab)
+    == "Closed in 22 of 27 conditions. In 15 of those, it holds with any one receiver lost."
+}
