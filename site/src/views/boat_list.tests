@@ -29,3 +29,10 @@ test "an empty plan has nothing to copy" {
   tab.click("Close")
   expect not tab.is_visible("Copy")
 }
+
+test "no figure is cut off on a phone" {
+  tab = open_with([(205, 128)])
+  tab.resize(375, 740)
+  tab.click("Positions")
+  expect not tab.overflows_horizontally(css(".stations"))
+}
