@@ -107,13 +107,7 @@ pub fn Gate.unheard_water(self, lost: Receiver?) -> Grid<Bool> {
 fn strike_out(edit open: Grid<Bool>, squares: [Square]) {
   claim every it: Square { open.at(it) == ((old open).at(it) and not squares.has(it)) }
 
-  for i, square in squares {
-    invariant every it: Square {
-      open.at(it) == ((old open).at(it) and not squares[..i].has(it))
-    }
-
-    open.set(square, false)
-  }
+  for square in squares { open.set(square, false) }
 }
 
 pub fn Gate.is_closed(self, lost: Receiver? = none) -> Bool {
@@ -162,14 +156,6 @@ pub fn Gate.strength(self) -> Strength {
 proof fn one_aboard_is_not_missed(gate: Gate, receiver: Receiver) {
   require gate.plan.mooring(receiver) is none
   claim if gate.has_unheard_route(receiver) { gate.has_unheard_route(none) }
-
-  prove every square: Square {
-    gate.is_unheard(receiver, square) == gate.is_unheard(none, square)
-  }
-
-  prove every route: List<Square> {
-    if gate.is_unheard_route(receiver, route) { gate.is_unheard_route(none, route) }
-  }
 }
 
 // Shrinking the range never improves coverage: whatever was unheard stays unheard.
@@ -182,12 +168,4 @@ pub proof fn worse_weather_never_helps(fair: Gate, foul: Gate, lost: Receiver?) 
   }
 
   claim if fair.has_unheard_route(lost) { foul.has_unheard_route(lost) }
-
-  prove every square: Square {
-    if fair.is_unheard(lost, square) { foul.is_unheard(lost, square) }
-  }
-
-  prove every route: List<Square> {
-    if fair.is_unheard_route(lost, route) { foul.is_unheard_route(lost, route) }
-  }
 }

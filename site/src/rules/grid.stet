@@ -54,10 +54,6 @@ pub fn squares_around(middle: Square, reach: Size) -> List<Square> {
 
   var squares = List<Square>()
   for y in max(middle.y - reach, 0)..min(middle.y + reach + 1, rows) {
-    invariant every square: Square {
-      squares.has(square) == (are_within(middle, square, reach) and square.y < y)
-    }
-
     for x in max(middle.x - reach, 0)..min(middle.x + reach + 1, columns) {
       invariant every square: Square {
         squares.has(square) == (are_within(middle, square, reach) and (square.y, square.x) < (y, x))

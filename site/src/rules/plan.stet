@@ -34,10 +34,6 @@ pub fn Plan.moored(self) -> List<Mooring> {
 
   var moored = List<Mooring>()
   for receiver in 1..receiver_count + 1 {
-    invariant every it: Mooring {
-      moored.has(it) == (it.receiver < receiver and @mooring(it.receiver) == it.square)
-    }
-
     if @mooring(receiver) is some(square) { moored.push(Mooring { receiver, square }) }
   }
 
@@ -112,11 +108,7 @@ pub fn Plan.of(chart: Chart, wanted: [Mooring]) -> Plan {
   claim result.is_safe(chart)
 
   var plan = Plan()
-  for mooring in wanted {
-    invariant plan.is_safe(chart)
-
-    _ = plan.moor(chart, mooring.receiver, mooring.square)
-  }
+  for mooring in wanted { _ = plan.moor(chart, mooring.receiver, mooring.square) }
 
   plan
 }

@@ -29,7 +29,6 @@ pub fn find_route(open: Grid<Bool>) -> List<Square>? {
 
   var flood = Flood { visits: [], is_reached: Grid.filled(false) }
   for y in 0..rows {
-    invariant flood.leads_back(open)
     invariant every square: Square {
       if is_river(square) and square.y < y and open.at(square) { flood.is_reached.at(square) }
     }
@@ -39,7 +38,8 @@ pub fn find_route(open: Grid<Bool>) -> List<Square>? {
 
   var next = 0
   while next < flood.visits.size {
-    invariant 0 <= next <= flood.visits.size
+    // Each visit can be traced back to the river, and the flood has spread from those before
+    // `next`.
     invariant flood.leads_back(open) and flood.has_the_river(open)
     invariant every i in 0..next {
       not is_sea(flood.visits[i].square) and flood.surrounds(open, flood.visits[i].square)
@@ -102,7 +102,6 @@ fn Flood.route_to(self, open: Grid<Bool>, end: Size) -> List<Square> {
   var at = end
   var trail: List<Square> = [@visits[end].square]
   while @visits[at].came_from is some(earlier) {
-    invariant at < @visits.size and trail.size >= 1
     invariant is_sea(trail[0]) and trail[trail.size - 1] == @visits[at].square
     invariant every i in 1..trail.size { can_step(open, trail[i], trail[i - 1]) }
 

@@ -86,8 +86,6 @@ pub fn is_in_sight(chart: Chart, tide: Tide, from: Square, to: Square) -> Bool {
 
     var row = first_row
     while row <= down and offset(across, down, column, row) <= margin {
-      invariant 0 <= first_row <= row
-      invariant every passed in 0..first_row { offset(across, down, column, passed) < -margin }
       invariant every square: Square {
         if line.touches(square) and line.column_of(square) == column and line.row_of(square) < row {
           chart.is_wet(square, tide)
@@ -97,7 +95,6 @@ pub fn is_in_sight(chart: Chart, tide: Tide, from: Square, to: Square) -> Bool {
       if offset(across, down, column, row) < -margin {
         first_row = row + 1
       } else if not chart.is_wet(line.square_at(column, row), tide) {
-        prove line.touches(line.square_at(column, row))
         return false
       }
 
