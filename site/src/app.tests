@@ -14,6 +14,15 @@ test "the chart draws land, flats and water where they are" {
   expect covers(flats, 189, 180) and not covers(flats, 220, 110)
 }
 
+test "the soundings are depths at low water, and the lane is drawn 250 m wide" {
+  tab = open_tab("/")
+  tab.type("Tide", "400")
+
+  // This one is beside the lane, where the bed is 1433 cm below datum.
+  expect tab.texts(css(`.sounding[x="206"][y="108"]`)) == ["14"]
+  expect tab.attribute(css("polyline.lane"), "stroke-width") == "10"
+}
+
 test "raising the tide covers the Wade" {
   tab = open_tab("/")
   expect covers(path_of(tab, "path.dry"), 189, 180)
@@ -44,6 +53,7 @@ test "rough weather shrinks the glows from 500 m to 300 m" {
   set_weather(tab, "Rough")
   expect glows_at(tab, 2, 222 + 11, 102) and not glows_at(tab, 2, 222 + 12, 102)
   expect tab.attribute(css("#glow-2 .paper-circle"), "r") == "12"
+  expect tab.has_text(css(".verdict p"), "In rough weather with 0.5 m of tide")
 }
 
 test "the Scutes cast a shadow in receiver 4's glow" {

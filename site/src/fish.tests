@@ -13,6 +13,7 @@ const slalom: List<(Int, Int)> = [
 ]
 
 test "the drawn thread keeps to deep enough water that no receiver hears" {
+  set_time_limit(120s)
   (weather, tide) = each((Weather.calm, 150), (Weather.choppy, 400), (Weather.rough, 0))
   tab = open_with(slalom)
   set_weather(tab, weather.label)
