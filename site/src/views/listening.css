@@ -12,8 +12,9 @@ stop { stop-color: var(--heard); }
 
 @media (max-width: 600px) { .thread, .spark { stroke-width: 1.1; } }
 
+/* The sparks run down each new thread for a while, and then rest, so that an idle page costs nothing. */
 @media (prefers-reduced-motion: no-preference) {
-  .spark { animation: swim 1.6s linear infinite; }
+  .spark { animation: swim 1.6s linear 12; }
 }
 
 @keyframes swim { to { stroke-dashoffset: -30; } }

@@ -47,7 +47,7 @@ pub view Thread() {
     <svg viewBox="0 0 {columns} {rows}" aria-hidden="true">
       <path class="halo" d={path}/>
       <path class="thread" d={path}/>
-      <path class="spark" d={path}/>
+      <path class="spark" key={path} d={path}/>
     </svg>
   }
 }
