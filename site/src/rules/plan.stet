@@ -15,6 +15,18 @@ pub type Refusal = off_chart | on(Obstacle) | too_close_to(Receiver)
 // `moor` is the only way to put a receiver in the water.
 pub type Plan { moorings: List<Square?> }
   claim @moorings.size == receiver_count
+  // No two moorings foul each other, however the plan was made.
+  claim every i, first in @moorings {
+    every j, second in @moorings {
+      if i != j and first is some(a) and second is some(b) { not would_foul(a, b) }
+    }
+  }
+
+// Less than 100 m apart. The figures are written out, so that a slip in the code's isn't shared.
+pub spec fn would_foul(a: Square, b: Square) -> Bool {
+  (east, south) = (25 * (a.x - b.x), 25 * (a.y - b.y))
+  east * east + south * south < 100 * 100
+}
 
 // Every receiver begins aboard the boat.
 pub fn Plan.new() -> Plan {
@@ -50,6 +62,8 @@ pub spec fn Plan.is_safe(self, chart: Chart) -> Bool {
 }
 
 fn are_too_close(a: Square, b: Square) -> Bool {
+  claim result == would_foul(a, b) and result == would_foul(b, a)
+
   (across, down) = ((a.x - b.x) * square_meters, (a.y - b.y) * square_meters)
   across * across + down * down < least_spacing * least_spacing
 }

@@ -34,3 +34,14 @@ test "moorings keep 100 m from each other, but one can be moved by less" {
   plan.bring_aboard(14)
   expect plan.moor(estuary, 1, at(41)) is none
 }
+
+test "the 100 m is measured in a straight line, in any direction" {
+  estuary = strips()
+  var plan = Plan()
+  expect plan.moor(estuary, 7, at(50)) is none
+
+  // These are 90 m and 106 m away.
+  (east, south) = (each(-1, 1), each(-1, 1))
+  expect plan.moor(estuary, 8, Square { x: 50 + 3 * east, y: 50 + 2 * south }) == :too_close_to(7)
+  expect plan.moor(estuary, 8, Square { x: 50 + 3 * east, y: 50 + 3 * south }) is none
+}
