@@ -1,14 +1,7 @@
 import test_tabs { BrowserTab, css, wait }
-import ./page_helpers { open_with, verdict }
+import ./page_helpers { double_gate, open_with, verdict }
 
 with test_tabs
-
-// Two rows of receivers across each of the three passages.
-const double_gate: List<(Int, Int)> = [
-  (216, 41), (216, 59), (221, 41), (221, 59),
-  (222, 97), (214, 108), (205, 128), (227, 98), (219, 108), (210, 128),
-  (214, 163), (218, 178), (219, 162), (223, 178),
-]
 
 fn shown_summary(tab: BrowserTab) -> Text { tab.texts(css(".outlook p")).join("") }
 

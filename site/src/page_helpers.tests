@@ -3,6 +3,13 @@ import test_tabs { BrowserTab, css, open_blank_tab }
 import ./drawing/paths { covers, points_of }
 import ./point { Point }
 
+// Two rows of receivers across each of the three passages.
+pub const double_gate: List<(Int, Int)> = [
+  (216, 41), (216, 59), (221, 41), (221, 59),
+  (222, 97), (214, 108), (205, 128), (227, 98), (219, 108), (210, 128),
+  (214, 163), (218, 178), (219, 162), (223, 178),
+]
+
 pub fn verdict(tab: BrowserTab) -> Text { tab.texts(css(".verdict h2")).join("") }
 
 pub fn set_weather(tab: BrowserTab, label: Str) { tab.click(css(".weathers span", text: label)) }
@@ -70,3 +77,25 @@ pub fn open_with(places: [(Int, Int)]) -> BrowserTab {
 }
 
 pub fn moorings(tab: BrowserTab) -> List<Text> { tab.texts(css(".mooring")) }
+
+// Each buoy on the chart, as its number and its square. This needs no layout, unlike `drawn_at`.
+pub fn shown_plan(tab: BrowserTab) -> List<(Int, Int, Int)> {
+  moorings(tab).map(number => {
+    style = tab.attribute(css(".mooring", text: number), "style") else panic("it isn't placed")
+    (
+      number.to_int() else panic("a buoy has a number"),
+      (percent_in(style, "left:") * 3.2).to_int_clamped(),
+      (percent_in(style, "top:") * 2.2).to_int_clamped(),
+    )
+  })
+}
+
+fn percent_in(style: Str, property: Str) -> F64 {
+  (_, some(rest)) = style.cut_text(property) else panic("there's no such property")
+  rest.cut('%').0.trim().to_float() else panic("not a percentage")
+}
+
+// The plan that `open_with` saves for these squares, in the form that `shown_plan` gives.
+pub fn numbered(places: [(Int, Int)]) -> List<(Int, Int, Int)> {
+  List.filled_by(places.size, i => (i + 1, places[i].0, places[i].1))
+}

@@ -1,14 +1,11 @@
 // The chart, the chosen conditions, and the plan, which is saved in the browser.
-import json { Json }
 import storage
 import extra/undo
 import ./estuary/estuary
 import ./rules/conditions { Conditions, Tide, Weather }
-import ./rules/grid { Column, Row, Square }
-import ./rules/plan { Mooring, Plan, Receiver, Refusal }
-
-data SavedMooring { receiver: Receiver, x: Column, y: Row }
-SavedMooring is Json
+import ./rules/grid { Square }
+import ./rules/plan { Plan, Receiver, Refusal }
+import ./rules/saving { SavedMooring }
 
 // A first visit begins with a gate that's nearly closed, so that there's something to mend.
 const example: List<SavedMooring> = [
@@ -25,10 +22,8 @@ var history = undo.History<Plan>.new()
 // Undo would erase what another tab has done, so its changes end this tab's history.
 live saved = storage.slot("moorings", example, on.outside_change: @history.clear())
 
-pub live layout = Plan.of(@chart, @saved.value.map(it => Mooring {
-  receiver: it.receiver,
-  square: Square { x: it.x, y: it.y },
-}))
+// The plan that's shown is rebuilt from what's saved, so the claims below are about that.
+pub live layout = saving.restore(@chart, @saved.value)
 
 pub live can_undo = @history.can_undo()
 pub live can_redo = @history.can_redo()
@@ -37,6 +32,12 @@ pub fn choose(weather: Weather, tide: Tide) { @chosen = Conditions { weather, ti
 
 // Returns the reason if the move is refused.
 pub fn moor(receiver: Receiver, place: Square?) -> Refusal? {
+  claim result == (old @layout).refusal(old @chart, receiver, place)
+  claim (save called) == (result is none and (old @layout).mooring(receiver) != place)
+  claim before save(entries) {
+    moves_only(receiver, place, old @layout, saving.restore(old @chart, entries))
+  }
+
   var next = copy @layout
   refusal = next.moor(@chart, receiver, place)
   change_to(next)
@@ -44,30 +45,41 @@ pub fn moor(receiver: Receiver, place: Square?) -> Refusal? {
 }
 
 pub fn bring_aboard(receiver: Receiver) {
+  claim (save called) == ((old @layout).mooring(receiver) is not none)
+  claim before save(entries) {
+    moves_only(receiver, none, old @layout, saving.restore(old @chart, entries))
+  }
+
   var next = copy @layout
   next.bring_aboard(receiver)
   change_to(next)
+}
+
+spec fn moves_only(receiver: Receiver, place: Square?, earlier: Plan, later: Plan) -> Bool {
+  every it: Receiver {
+    later.mooring(it) == if it == receiver { place } else { earlier.mooring(it) }
+  }
 }
 
 pub fn clear() { change_to(Plan()) }
 
 pub fn step_back() {
   var next = copy @layout
-  if @history.undo(edit next) { save(next) }
+  if @history.undo(edit next) { save(saving.entries_of(next)) }
 }
 
 pub fn step_forward() {
   var next = copy @layout
-  if @history.redo(edit next) { save(next) }
+  if @history.redo(edit next) { save(saving.entries_of(next)) }
 }
 
 fn change_to(next: Plan) {
+  proved require next.is_safe(@chart)
+
   if next == @layout { return }
+  proof saving.a_saved_plan_comes_back_whole(@chart, next)
   @history.record(@layout)
-  save(next)
+  save(saving.entries_of(next))
 }
 
-fn save(next: Plan) {
-  @saved.set(next.moored()
-    .map(it => SavedMooring { receiver: it.receiver, x: it.square.x, y: it.square.y }))
-}
+fn save(entries: List<SavedMooring>) { @saved.set(entries) }

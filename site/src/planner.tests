@@ -1,5 +1,5 @@
 import test_tabs { open_tab }
-import ./page_helpers { moorings, open_with, verdict }
+import ./page_helpers { double_gate, moorings, numbered, open_with, shown_plan, verdict }
 
 with test_tabs
 
@@ -13,6 +13,27 @@ test "a plan outlasts a reload, even an empty one" {
   tab.click("Clear the chart")
   tab.reload()
   expect moorings(tab).is_empty() and verdict(tab) == "Gate open"
+}
+
+test "a move in a full plan changes one mooring, through undo, redo and a reload" {
+  set_time_limit(120s)
+  tab = open_with(double_gate)
+  expect shown_plan(tab) == numbered(double_gate)
+
+  // This leaves 1 and 3 exactly 100 m apart.
+  var moved = numbered(double_gate)
+  moved[0] = (1, 217, 41)
+  tab.press_in("Mooring 1", "right")
+  tab.press("enter")
+  expect shown_plan(tab) == moved
+  tab.click("Undo")
+  expect shown_plan(tab) == numbered(double_gate)
+  tab.click("Redo")
+
+  tab.press_in("Mooring 7", "delete")
+  moved.remove(6)
+  tab.reload()
+  expect shown_plan(tab) == moved
 }
 
 test "each change can be undone and redone" {

@@ -120,9 +120,54 @@ pub fn Plan.bring_aboard(edit self, receiver: Receiver) {
 // Makes a plan from a list that may have come from anywhere, leaving aboard any that are refused.
 pub fn Plan.of(chart: Chart, wanted: [Mooring]) -> Plan {
   claim result.is_safe(chart)
+  claim every receiver: Receiver {
+    if result.mooring(receiver) is some(square) { wanted.has(Mooring { receiver, square }) }
+  }
+
+  claim every it in wanted {
+    if fits(chart, wanted, it) { result.mooring(it.receiver) == it.square }
+  }
 
   var plan = Plan()
-  for mooring in wanted { _ = plan.moor(chart, mooring.receiver, mooring.square) }
+  for done, mooring in wanted {
+    invariant every receiver: Receiver {
+      if plan.mooring(receiver) is some(square) { wanted.has(Mooring { receiver, square }) }
+    }
+
+    invariant every i in 0..done {
+      if fits(chart, wanted, wanted[i]) { plan.mooring(wanted[i].receiver) == wanted[i].square }
+    }
+
+    _ = plan.moor(chart, mooring.receiver, mooring.square)
+  }
 
   plan
+}
+
+// A mooring is on good ground, nothing else in the list fouls it, and its receiver isn't wanted in
+// another place.
+pub spec fn fits(chart: Chart, wanted: [Mooring], it: Mooring) -> Bool {
+  chart.is_wet(it.square, 0) and not chart.is_lane.at(it.square) and every other in wanted {
+    if other.receiver == it.receiver {
+      other == it
+    } else {
+      not would_foul(it.square, other.square)
+    }
+  }
+}
+
+pub proof fn a_plan_is_rebuilt_from_its_moorings(chart: Chart, plan: Plan) {
+  require plan.is_safe(chart)
+  claim Plan.of(chart, plan.moored()) == plan
+
+  rebuilt = Plan.of(chart, plan.moored())
+  prove every it in plan.moored() { fits(chart, plan.moored(), it) }
+  prove every receiver: Receiver {
+    if plan.mooring(receiver) is some(square) { plan.moored().has(Mooring { receiver, square }) }
+  }
+
+  prove every receiver: Receiver { rebuilt.mooring(receiver) == plan.mooring(receiver) }
+  prove every i in 0..receiver_count { rebuilt.moorings[i] == plan.moorings[i] } by {
+    prove rebuilt.mooring(i + 1) == plan.mooring(i + 1)
+  }
 }
