@@ -23,6 +23,15 @@ The plan is saved in the browser, and each change can be undone. The weather, th
 history start afresh at a reload. Fourteen receivers are enough to close the gate in all 27
 conditions with any one of them lost.
 
+A first visit begins with four example moorings. If the save is damaged, a notice above the chart
+says so until the next change replaces it:
+
+- An entry is left out if it has no such receiver, or its place would be refused. The rest are kept.
+  Of two that are too close, the first is kept, and of two places for one receiver, the last.
+- If the save can't be read at all, as when it's cut short or a field is missing, the chart opens
+  empty, and a tab that's already open keeps its plan. At the next change the old text is kept in
+  the browser's storage, as "moorings.unread".
+
 ## The model
 
 The chart is 8 km by 5.5 km, in squares of 25 m. The river is its west edge and the sea its east.

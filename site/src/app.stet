@@ -1,7 +1,7 @@
 import widgets/toasts
 import widgets/tooltips
 import ./commands
-import ./views/board { Board, Legend }
+import ./views/board { Board, DamageNotice, Legend }
 import ./views/controls { Controls }
 import ./views/outlook_grid { OutlookGrid }
 import ./views/receivers { Deck }
@@ -21,6 +21,7 @@ view Page() {
       <Toolbar/>
     </header>
     <div class="chart-table">
+      <DamageNotice/>
       <Board/>
       <Deck><Selection/></Deck>
     </div>

@@ -69,9 +69,13 @@ pub fn drawn_at(tab: BrowserTab, receiver: Int) -> (Int, Int) {
 pub fn open_with(places: [(Int, Int)]) -> BrowserTab {
   var saved = List<Text>()
   for i, (x, y) in places { saved.push("\{\"receiver\":{i + 1},\"x\":{x},\"y\":{y}}") }
+  open_on("[{saved.join(",")}]")
+}
 
+// Opens the page with this text as its saved plan.
+pub fn open_on(saved: Str) -> BrowserTab {
   tab = open_blank_tab()
-  tab.store(:local, "moorings", "[{saved.join(",")}]")
+  tab.store(:local, "moorings", saved)
   tab.visit("/")
   tab
 }

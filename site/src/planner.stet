@@ -22,8 +22,19 @@ var history = undo.History<Plan>.new()
 // Undo would erase what another tab has done, so its changes end this tab's history.
 live saved = storage.slot("moorings", example, on.outside_change: @history.clear())
 
+// The example never stands in for a save that can't be read, since it could be taken for that plan.
+var opening_plan: List<SavedMooring> = if @saved.is_unreadable { [] } else { example }
+
 // The plan that's shown is rebuilt from what's saved, so the claims below are about that.
-pub live layout = saving.restore(@chart, @saved.value)
+pub live layout = saving.restore(@chart, @saved.found else @opening_plan)
+
+pub type Damage = unreadable | partial(left_out: Int)
+
+// What's wrong with the save, if anything. The next change replaces it.
+pub live damage: Damage? = {
+  left_out = (@saved.found?.size else 0) - @layout.moored().size
+  if @saved.is_unreadable { :unreadable } else if left_out > 0 { :partial(left_out) } else { none }
+}
 
 pub live can_undo = @history.can_undo()
 pub live can_redo = @history.can_redo()

@@ -1,5 +1,5 @@
-import test_tabs { open_tab }
-import ./page_helpers { double_gate, moorings, numbered, open_with, shown_plan, verdict }
+import test_tabs { BrowserTab, css, open_tab }
+import ./page_helpers { double_gate, moorings, numbered, open_on, open_with, shown_plan, verdict }
 
 with test_tabs
 
@@ -78,4 +78,48 @@ test "planning goes on when the browser has no room to save" {
   tab.set_storage_full(true)
   tab.press_in("Mooring 2", "delete")
   expect moorings(tab) == ["1", "3", "4"]
+}
+
+fn notices(tab: BrowserTab) -> List<Text> { tab.texts(css(".damage")) }
+
+test "one bad entry in a save costs only that mooring, and the page says so" {
+  set_time_limit(120s)
+  bad = each(
+    `{"receiver":15,"x":140,"y":60}`,
+    `{"receiver":9,"x":320,"y":60}`,
+    `{"receiver":9,"x":200,"y":114}`,
+  )
+  tab = open_on(`[{"receiver":5,"x":216,"y":49},` + bad + `,{"receiver":14,"x":205,"y":128}]`)
+  expect shown_plan(tab) == [(5, 216, 49), (14, 205, 128)]
+  expect notices(tab) == ["The saved plan was damaged, and 1 mooring couldn't be put back."]
+
+  tab.press_in("Mooring 5", "delete")
+  expect notices(tab).is_empty()
+  expect tab.stored(:local, "moorings") == `[{"receiver":14,"x":205,"y":128}]`
+}
+
+test "a save that can't be read gives an empty chart and a notice, and its text is kept" {
+  set_time_limit(120s)
+  text = each(`[{"receiver":5,"x":216,"y":49},{"rece`, `[{"receiver":5,"x":216}]`, `{}`)
+  tab = open_on(text)
+  expect moorings(tab).is_empty() and verdict(tab) == "Gate open"
+  expect notices(tab) == ["The saved plan couldn't be read. Your next change will replace it."]
+  expect tab.stored(:local, "moorings") == text
+
+  tab.press_in("Receiver 6", "shift+up")
+  tab.press("enter")
+  expect moorings(tab) == ["6"] and notices(tab).is_empty()
+  expect tab.stored(:local, "moorings.unread") == text
+}
+
+test "an open page keeps its plan if the save is damaged, and its next change mends that" {
+  tab = open_tab("/")
+  expect moorings(tab) == ["1", "2", "3", "4"] and notices(tab).is_empty()
+  tab.press_in("Mooring 2", "delete")
+  tab.store(:local, "moorings", "[")
+  expect moorings(tab) == ["1", "3", "4"] and notices(tab).size == 1
+
+  tab.press_in("Mooring 3", "delete")
+  tab.reload()
+  expect moorings(tab) == ["1", "4"] and notices(tab).is_empty()
 }

@@ -2,24 +2,42 @@
 // here.
 import json { Json }
 import ./chart { Chart }
-import ./grid { Column, Row, Square }
-import ./plan { Mooring, Plan, Receiver }
+import ./grid { square_at }
+import ./plan { Mooring, Plan, Receiver, fits }
 
-pub data SavedMooring { receiver: Receiver, x: Column, y: Row }
+// These have no ranges, since one number that's out of range would make the whole save unreadable.
+pub data SavedMooring { receiver: Int, x: Int, y: Int }
 pub SavedMooring is Json
 
-pub fn entries_of(layout: Plan) -> List<SavedMooring> {
-  layout.moored().map(it => SavedMooring { receiver: it.receiver, x: it.square.x, y: it.square.y })
-}
+pub fn entries_of(layout: Plan) -> List<SavedMooring> { layout.moored().map(entry_of) }
 
+// A damaged entry is left out, and takes no other with it.
 pub fn restore(chart: Chart, entries: [SavedMooring]) -> Plan {
   claim result.is_safe(chart)
+  claim every receiver: Receiver {
+    if result.mooring(receiver) is some(at) {
+      entries.has(SavedMooring { receiver, x: at.x, y: at.y })
+    }
+  }
 
-  Plan.of(chart, entries.map(mooring_in))
+  claim every it: Mooring {
+    if entries.has(entry_of(it)) and fits(chart, entries.filter_map(mooring_in), it) {
+      result.mooring(it.receiver) == it.square
+    }
+  }
+
+  Plan.of(chart, entries.filter_map(mooring_in))
 }
 
-fn mooring_in(entry: SavedMooring) -> Mooring {
-  Mooring { receiver: entry.receiver, square: Square { x: entry.x, y: entry.y } }
+fn entry_of(mooring: Mooring) -> SavedMooring {
+  SavedMooring { receiver: mooring.receiver, x: mooring.square.x, y: mooring.square.y }
+}
+
+// Returns none if there's no such receiver, or the place is off the chart.
+fn mooring_in(entry: SavedMooring) -> Mooring? {
+  claim every it: Mooring { (result == it) == (entry == entry_of(it)) }
+
+  Mooring { receiver: try Receiver.of(entry.receiver), square: try square_at(entry.x, entry.y) }
 }
 
 pub proof fn a_saved_plan_comes_back_whole(chart: Chart, layout: Plan) {
@@ -27,7 +45,7 @@ pub proof fn a_saved_plan_comes_back_whole(chart: Chart, layout: Plan) {
   claim restore(chart, entries_of(layout)) == layout
   claim json.try_decode<List<SavedMooring>>(json.encode(entries_of(layout))) == entries_of(layout)
 
-  prove entries_of(layout).map(mooring_in) == layout.moored()
+  prove entries_of(layout).filter_map(mooring_in) == layout.moored()
 
   plan.a_plan_is_rebuilt_from_its_moorings(chart, layout)
 }

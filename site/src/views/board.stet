@@ -2,6 +2,7 @@
 import extra/zoomable { Zoom, Zoomable }
 import ../hand
 import ../losses
+import ../planner
 import ../rules/grid { columns, rows }
 import ./listening { Glows, Thread }
 import ./receivers { Moorings }
@@ -43,6 +44,17 @@ pub view Board() {
       </p>
     }
   </div>
+}
+
+pub view DamageNotice() {
+  if planner.damage is some(damage) {
+    <p class="damage alert warning" role="alert">
+      match damage {
+        :unreadable => "The saved plan couldn't be read. Your next change will replace it."
+        :partial(left_out) => "The saved plan was damaged, and {left_out.with_noun("mooring", "moorings")} couldn't be put back."
+      }
+    </p>
+  }
 }
 
 table Key | label: Str {
