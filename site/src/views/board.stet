@@ -51,7 +51,9 @@ pub view DamageNotice() {
     <p class="damage alert warning" role="alert">
       match damage {
         :unreadable => "The saved plan couldn't be read. Your next change will replace it."
-        :partial(left_out) => "The saved plan was damaged, and {left_out.with_noun("mooring", "moorings")} couldn't be put back."
+        :partial(
+          left_out
+        ) => "The saved plan was damaged, and {left_out.with_noun("mooring", "moorings")} couldn't be put back."
       }
     </p>
   }
