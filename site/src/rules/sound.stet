@@ -4,6 +4,8 @@ import ./chart { Chart }
 import ./conditions { Range, Tide }
 import ./grid { Square, square_meters }
 
+part proofs/sound
+
 pub spec fn hears(chart: Chart, tide: Tide, range: Range, from: Square, to: Square) -> Bool {
   is_in_range(range, from, to) and is_in_sight(chart, tide, from, to)
 }
@@ -19,6 +21,53 @@ pub fn earshot(chart: Chart, tide: Tide, range: Range, from: Square) -> List<Squ
 
   grid.squares_around(from, reach)
     .filter(to => is_in_range(range, from, to) and is_in_sight(chart, tide, from, to))
+}
+
+// This says what's heard in plain geometry, with none of the formulas that the code uses.
+pub proof fn heard_means_in_range_and_in_sight(
+  chart: Chart,
+  tide: Tide,
+  range: Range,
+  from: Square,
+  to: Square,
+) {
+  claim hears(chart, tide, range, from, to)
+    == (has_corners_in_range(range, from, to) and every square: Square {
+      if meets(from, to, square) { chart.heights.at(square) < tide }
+    })
+
+  the_farthest_corner_decides(range, from, to)
+  prove every square: Square { Line { from, to }.touches(square) == meets(from, to, square) } by {
+    touches_what_it_meets(from, to, square)
+  }
+}
+
+// The lengths are in half meters, since a corner is 12.5 m each way from its square's middle.
+spec fn has_corners_in_range(range: Range, from: Square, to: Square) -> Bool {
+  (east, south) = (50 * (to.x - from.x), 50 * (to.y - from.y))
+  is_within(east - 25, south - 25, 2 * range)
+    and is_within(east - 25, south + 25, 2 * range)
+    and is_within(east + 25, south - 25, 2 * range)
+    and is_within(east + 25, south + 25, 2 * range)
+}
+
+spec fn is_within(east: Int, south: Int, radius: Int) -> Bool {
+  east * east + south * south <= radius * radius
+}
+
+// Whether the line between two squares' middles has a point in a square, or on its edge.
+spec fn meets(from: Square, to: Square, square: Square) -> Bool {
+  any steps: Int {
+    any step: Int { lands_in(from, to, square, step, steps) }
+  }
+}
+
+// Whether that's so of the point that's `step / steps` of the way along.
+spec fn lands_in(from: Square, to: Square, square: Square, step: Int, steps: Int) -> Bool {
+  steps > 0
+    and 0 <= step <= steps
+    and 2 * ((to.x - from.x) * step - (square.x - from.x) * steps).abs() <= steps
+    and 2 * ((to.y - from.y) * step - (square.y - from.y) * steps).abs() <= steps
 }
 
 pub proof fn a_shorter_range_hears_no_more(
@@ -48,11 +97,6 @@ pub proof fn a_heard_fish_is_in_range(
 
   squares_keep_order(2 * east, (2 * (to.x - from.x).abs() + 1) * square_meters)
   squares_keep_order(2 * south, (2 * (to.y - from.y).abs() + 1) * square_meters)
-}
-
-proof fn squares_keep_order(small: Int, large: Int) {
-  require small.abs() <= large
-  claim small * small <= large * large
 }
 
 // This measures to the square's farthest corner, so that rounding to squares can never paper over a

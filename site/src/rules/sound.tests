@@ -47,3 +47,18 @@ test "a rock hides exactly the squares whose line touches it" {
     expect is_in_sight(chart, 0, mooring, to) == not line_touches(to, obstacle)
   }
 }
+
+test "a receiver hears every square that's wholly in range and isn't behind a rock" {
+  range = each(300, 400, 500)
+  rocks = [beside(4, 1), beside(-7, -7), beside(0, 9)]
+  heard =
+    Set.of(earshot(chart_of(it => if rocks.has(it) { rock } else { deep }), 0, range, mooring))
+  for to in grid.squares_around(mooring, 22) {
+    is_near = [(-0.5, -0.5), (-0.5, 0.5), (0.5, -0.5), (0.5, 0.5)].all(((dx, dy)) => {
+      (east, south) = (F64(to.x - mooring.x) + dx, F64(to.y - mooring.y) + dy)
+      25.0 * (east * east + south * south).sqrt() <= F64(range)
+    })
+
+    expect heard.has(to) == (is_near and not rocks.any(it => line_touches(to, it)))
+  }
+}
