@@ -2,7 +2,7 @@
 import fields
 import ./rules/chart { Chart }
 import ./rules/grid { square_meters }
-import ./rules/plan { Plan, Receiver }
+import ./rules/plan { Mooring, Plan, Receiver }
 import ./words
 
 // An angle in thousandths of a minute, each of which is less than two meters on the water.
@@ -24,12 +24,26 @@ pub data Station { receiver: Receiver, north: Angle, west: Angle, depth: Int }
 pub Station is fields.Fields
 
 pub fn stations(estuary: Chart, layout: Plan) -> List<Station> {
+  claim result.size == layout.moored().size
+  claim every i, mooring in layout.moored() { result[i].marks(estuary, mooring) }
+
   layout.moored().map(it => Station {
     receiver: it.receiver,
     north: corner_north - angle_to_middle(it.square.y, meters_a_minute_north),
     west: corner_west - angle_to_middle(it.square.x, meters_a_minute_west),
     depth: estuary.depth(it.square, 0),
   })
+}
+
+// A station has a mooring's number and its depth at low water, and is within a meter of it each
+// way. The chart's corner is at 48°02' N, 12°20' W.
+spec fn Station.marks(self, estuary: Chart, mooring: Mooring) -> Bool {
+  millimeters_south = ((48 * 60 + 2) * 1000 - @north) * 1852
+  millimeters_east = ((12 * 60 + 20) * 1000 - @west) * 1239
+  @receiver == mooring.receiver
+    and @depth == -Int(estuary.heights.at(mooring.square))
+    and (millimeters_south - (mooring.square.y * 25_000 + 12_500)).abs() <= 1000
+    and (millimeters_east - (mooring.square.x * 25_000 + 12_500)).abs() <= 1000
 }
 
 fn angle_to_middle(squares: Int, meters_a_minute: Int) -> Angle {

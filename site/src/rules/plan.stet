@@ -43,6 +43,7 @@ pub data Mooring { key receiver: Receiver, square: Square }
 // The receivers that are in the water, in order.
 pub fn Plan.moored(self) -> List<Mooring> {
   claim every it: Mooring { result.has(it) == (@mooring(it.receiver) == it.square) }
+  claim every i in 1..result.size { result[i - 1].receiver < result[i].receiver }
 
   var moored = List<Mooring>()
   for receiver in 1..receiver_count + 1 {

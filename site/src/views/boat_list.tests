@@ -1,5 +1,8 @@
 import test_tabs { css }
-import ../page_helpers { open_with }
+import ../estuary/estuary { sturry }
+import ../page_helpers { double_gate, open_with }
+import ../positions
+import ../rules/helpers { plan_of }
 
 with test_tabs
 
@@ -20,6 +23,28 @@ test "the positions are listed, copied and downloaded" {
   tab.click("Download GPX")
   expect tab.downloads()[0].body
     .contains(`<wpt lat="48.00442" lon="-12.26423"><name>R03</name></wpt>`)
+}
+
+test "the table, the copy and the file each have every mooring, even one that's supposed lost" {
+  set_time_limit(120s)
+  tab = open_with(double_gate)
+  tab.click("Mooring 14")
+  tab.click("Suppose lost")
+  tab.click("Positions")
+  tab.click("Copy")
+  tab.click("Download GPX")
+
+  chart = sturry()
+  expected = positions.stations(chart, plan_of(chart, double_gate))
+  rows = positions.as_text(expected).lines()
+  expect rows[1..].map(it => Text(it.first_bytes(3)))
+    == List.filled_by(14, i => "R{(i + 1).zero_pad(2)}")
+  expect tab.texts(css("tbody td")).join("\t") == rows[1..].join("\t")
+  expect tab.copied() == positions.as_text(expected)
+
+  [file] = tab.downloads() else panic("there isn't one download")
+  expect file.name == "moorings.gpx" and file.text() == positions.as_gpx(expected)
+  expect file.text().lines().count(it => it.contains("<wpt ")) == 14
 }
 
 test "an empty plan has nothing to copy" {
