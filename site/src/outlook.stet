@@ -3,8 +3,8 @@
 import ./hand
 import ./planner
 import ./rules/conditions { Conditions, Weather, tides }
-import ./rules/gate { Gate, Strength }
-import ./rules/plan { Plan }
+import ./rules/gate { Gate }
+import ./rules/plan { Plan, Receiver }
 
 const all_conditions =
   Weather.all.flat_map(weather => tides.map(tide => Conditions { weather, tide }))
@@ -46,12 +46,21 @@ task try_each {
   for trial in all_conditions {
     if @tried.has(trial) { continue }
     await sleep(10ms)
-    @tried[trial] = grade_of(Gate(planner.chart, @tried_plan, trial).strength())
+    @tried[trial] = grade_of(Gate(planner.chart, @tried_plan, trial))
   }
 }
 
-fn grade_of(strength: Strength) -> Grade {
-  match strength {
+fn grade_of(trial: Gate) -> Grade {
+  claim (result == :open) == trial.has_unheard_route(none)
+  claim if result == :sturdy {
+    every lost: Receiver { not trial.has_unheard_route(lost) }
+  }
+
+  claim if result == :fragile {
+    any lost: Receiver { trial.has_unheard_route(lost) }
+  }
+
+  match trial.strength() {
     :open => :open
     :closed([]) => :sturdy
     :closed(_) => :fragile

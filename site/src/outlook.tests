@@ -5,6 +5,22 @@ with test_tabs
 
 fn shown_summary(tab: BrowserTab) -> Text { tab.texts(css(".outlook p")).join("") }
 
+// A row for each weather and a letter for each tide: o for open, f for fragile and s for sturdy.
+fn shown_tiles(tab: BrowserTab) -> List<Text> {
+  ["Calm", "Choppy", "Rough"].map(weather => {
+    var row = ""
+    for tide in ["0.0", "0.5", "1.0", "1.5", "2.0", "2.5", "3.0", "3.5", "4.0"] {
+      for mark in ["open", "fragile", "sturdy"] {
+        if tab.count(css(".tile[aria-label^=\"{weather}, {tide} m\"] .{mark}")) == 1 {
+          row.add(mark.first_bytes(1))
+        }
+      }
+    }
+
+    row
+  })
+}
+
 test "fourteen receivers are enough for every weather, every tide and any one loss" {
   set_time_limit(120s)
   tab = open_with(double_gate)
@@ -49,4 +65,15 @@ test "a gate that's doubled everywhere but the Wade can spare a receiver only wh
   // three in choppy, when it falls just short of the shore at high water.
   expect shown_summary(tab)
     == "Closed in 22 of 27 conditions. In 15 of those, it holds with any one receiver lost."
+  expect shown_tiles(tab) == ["sssssffff", "sssssfffo", "sssssoooo"]
+}
+
+test "a change that comes while the tiles are being graded leaves none of the old plan's" {
+  set_time_limit(120s)
+  tab = open_with(double_gate[..10] + [(216, 170)])
+  wait(100ms)
+  expect shown_tiles(tab)[0] == "sssssffff" and shown_summary(tab) == "Trying all 27 conditions…"
+  tab.press_in("Mooring 11", "delete")
+  wait(1s)
+  expect shown_tiles(tab) == ["sssssoooo", "sssssoooo", "sssssoooo"]
 }
