@@ -35,6 +35,8 @@ pub type Gate {
   }
 
 pub fn Gate.new(chart: Chart, plan: Plan, conditions: Conditions) -> Gate {
+  claim never panics
+  claim terminates
   claim identical(result.chart, chart) and result.plan == plan and result.conditions == conditions
 
   Conditions { weather, tide } = conditions
@@ -131,6 +133,8 @@ pub fn Gate.escape(self, lost: Receiver? = none) -> List<Square>? {
 pub type Strength = open | closed(weak_links: List<Receiver>)
 
 pub fn Gate.strength(self) -> Strength {
+  claim never panics
+  claim terminates
   claim (result == :open) == @has_unheard_route(none)
   claim if result is :closed(weak_links) {
     every receiver: Receiver { weak_links.has(receiver) == @has_unheard_route(receiver) }

@@ -34,6 +34,12 @@ pub fn Grid.filled_by<T: Owned>(value_at: fn(Square) -> T) -> Grid<T> {
 
 pub fn Grid.at<T: Copy>(self, square: Square) -> T { @values[square.y * columns + square.x] }
 
+pub spec fn count_marked(marks: Grid<Bool>) -> Int {
+  claim result <= columns * rows
+
+  marks.values.count_of(true)
+}
+
 pub fn Grid.set<T: Copy>(edit self, square: Square, value: T) {
   from value
 

@@ -38,6 +38,8 @@ pub fn find_route(open: Grid<Bool>) -> List<Square>? {
 
   var next = 0
   while next < flood.visits.size {
+    decreases columns * rows - next
+
     // Each visit can be traced back to the river, and the flood has spread from those before
     // `next`.
     invariant flood.leads_back(open) and flood.has_the_river(open)
@@ -62,6 +64,8 @@ type Visit { square: Square, came_from: Size? }
 
 // The squares that a fish has been able to reach so far, nearest the river first.
 type Flood { visits: List<Visit>, is_reached: Grid<Bool> }
+  // No square is visited twice, which is why the search ends.
+  claim @visits.size == grid.count_marked(@is_reached)
   claim every square: Square {
     if @is_reached.at(square) {
       any visit in @visits { visit.square == square }

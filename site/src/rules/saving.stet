@@ -13,6 +13,8 @@ pub fn entries_of(layout: Plan) -> List<SavedMooring> { layout.moored().map(entr
 
 // A damaged entry is left out, and takes no other with it.
 pub fn restore(chart: Chart, entries: [SavedMooring]) -> Plan {
+  claim never panics
+  claim terminates
   claim result.is_safe(chart)
   claim every receiver: Receiver {
     if result.mooring(receiver) is some(at) {
