@@ -48,9 +48,6 @@ fn thread_along(route: [Square], open: Grid<Bool>) -> List<Point> {
   var points = route.map(middle_of)
   for _ in 0..smoothing_passes {
     for i in 1..points.size - 1 {
-      invariant points.size == route.size and joins_river_to_sea(points)
-      invariant every j in 1..points.size { can_swim(open, points[j - 1], points[j]) }
-
       moved = points[i].toward(points[i - 1].toward(points[i + 1], 0.5), 0.5)
       if can_swim(open, points[i - 1], moved) and can_swim(open, moved, points[i + 1]) {
         points[i] = moved

@@ -131,10 +131,12 @@ pub fn Plan.of(chart: Chart, wanted: [Mooring]) -> Plan {
 
   var plan = Plan()
   for done, mooring in wanted {
+    // Only a wanted mooring can be in the way of the next one.
     invariant every receiver: Receiver {
       if plan.mooring(receiver) is some(square) { wanted.has(Mooring { receiver, square }) }
     }
 
+    // So one that fits is never refused, and nothing later moves it.
     invariant every i in 0..done {
       if fits(chart, wanted, wanted[i]) { plan.mooring(wanted[i].receiver) == wanted[i].square }
     }

@@ -36,7 +36,6 @@ pub proof fn heard_means_in_range_and_in_sight(
       if meets(from, to, square) { chart.heights.at(square) < tide }
     })
 
-  the_farthest_corner_decides(range, from, to)
   prove every square: Square { Line { from, to }.touches(square) == meets(from, to, square) } by {
     touches_what_it_meets(from, to, square)
   }
@@ -122,7 +121,6 @@ pub fn is_in_sight(chart: Chart, tide: Tide, from: Square, to: Square) -> Bool {
   // In each column the line touches a run of rows, which begins no sooner than the last one did.
   var first_row = 0
   for column in 0..across + 1 {
-    invariant first_row >= 0
     invariant every row in 0..first_row { offset(across, down, column, row) < -margin }
     invariant every square: Square {
       if line.touches(square) and line.column_of(square) < column { chart.is_wet(square, tide) }

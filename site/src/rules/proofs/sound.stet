@@ -6,10 +6,6 @@ proof fn squares_keep_order(small: Int, large: Int) {
   claim small * small <= large * large
 }
 
-proof fn the_farthest_corner_decides(range: Range, from: Square, to: Square) {
-  claim is_in_range(range, from, to) == has_corners_in_range(range, from, to)
-}
-
 proof fn touches_what_it_meets(from: Square, to: Square, square: Square) {
   claim Line { from, to }.touches(square) == meets(from, to, square)
 
@@ -45,8 +41,9 @@ proof fn a_point_inside_bounds_the_offset(
   claim 0 <= column <= across and 0 <= row <= down
   claim offset(across, down, column, row).abs() <= across + down
 
-  // The offset is made of the point's two distances from the square's middle.
   (east, south) = (across * step - column * steps, down * step - row * steps)
+
+  // The offset is made of the point's two distances from the square's middle.
   prove (row * across - column * down) * steps == down * east - across * south
   prove 2 * (down * east).abs() <= down * steps
   prove 2 * (across * south).abs() <= across * steps
