@@ -48,28 +48,57 @@ The chart is 8 km by 5.5 km, in squares of 25 m. The river is its west edge and 
 
 ## What's proved
 
-These hold in that model for any chart, plan, weather and tide. They're claims about the answers
-that the functions in site/src/rules give. That those always finish is only tested.
+These hold in that model for any chart, plan, weather and tide.
 
 - **The gate is closed exactly when no unheard route exists,** with all the receivers or with one
-  lost. The route that's given for an open gate is an unheard one (gate.stet, route.stet).
-- **A closed gate's weak links are exactly the receivers whose loss alone would open it**
-  (gate.stet).
+  lost (gate.stet, route.stet).
+- **An open gate has a thread, and a closed one has none.** The smoothed thread runs from river to
+  sea, and every stretch of it is in deep enough water that no working receiver hears (thread.stet).
+  The proof stops at its points, which are rounded to a quarter of a meter to be drawn.
+- **A closed gate's weak links are exactly the receivers whose loss alone would open it.** A gate is
+  graded "closed with any one lost" exactly when that's so (gate.stet, outlook.stet).
+- **A square is heard exactly when all of it is in range, and the line to its middle touches no dry
+  square.** That's claimed in plain geometry, and not by the code's formulas (sound.stet).
 - **Shrinking the range never improves coverage.** A shorter range hears no square that a longer one
   doesn't, and worse weather never closes an open gate (sound.stet, gate.stet).
-- **No fish is counted as heard from out of range,** or past a dry square on the line to it
-  (sound.stet). The formula for which squares a line touches is tested against a plainer one.
+- **In every plan, the moorings are at least 100 m apart.** No move, and no list of saved positions,
+  can put one on drying ground or in the lane (plan.stet, chart.stet, saving.stet).
 - **A refused move changes nothing, and its reason is true.** A move is refused only for the reasons
-  above, and one that's allowed moves just that receiver. No move, and no list of saved positions,
-  can put a mooring on drying ground or in the lane (plan.stet, chart.stet).
+  above. When the page moors a receiver in a new place or brings it aboard, it saves, and the plan
+  that's rebuilt from that save differs in just that receiver (plan.stet, planner.stet). The claims
+  in planner.stet rest on Stet's experimental model of a page.
+- **A saved plan comes back whole,** through its JSON too. From a damaged list, no mooring is made
+  up, and each entry on good ground comes back unless another is less than 100 m from it or gives
+  its receiver another place (saving.stet). That the browser gives back what was saved is only
+  tested.
+- **The boat's list has each mooring once, in order,** with its depth at low water, and a latitude
+  and a longitude that are each within a meter of it on a flat chart (positions.stet). The proof
+  stops at the numbers, before they're written out.
+
+Rebuilding a saved plan, working out what's heard, and finding whether a gate is closed and which
+are its weak links always finish, and never panic. The other claims are about calls that return. So
+it's only tested that choosing the fish's course and smoothing it always finish.
+
+## What's checked as the page runs
+
+The natural-looking course that the fish takes comes from a search that isn't proved (course.stet).
+It's checked on every call, and the proved search's route is used if it isn't an unheard one. Each
+step of the smoothing is checked too, and is skipped if it would leave unheard water.
 
 ## What's only tested
 
-- That the page passes the right plan and conditions to those rules, and shows their answers.
-- The drawings. The coast, the glows and the thread are smoothed from squares, so at a sharp corner
-  an outline can be off by about one. The thread stays within unheard squares.
-- Dragging, touch, the keys, interrupted moves, undo, saving and a second tab.
-- The latitudes and longitudes, the copied text and the GPX file.
+- That the page passes the right plan and conditions to those rules, and shows their answers. Tests
+  read back the buoys, the verdict, all 27 tiles and the thread, which is also read during a drag and
+  with a receiver lost.
+- The words that the claims share with the code: how deep a square is, the half meter that a fish
+  needs, each weather's range, which squares are neighbors, and which edges are river and sea.
+- The coast and the glows. They're smoothed from squares, so at a sharp corner an outline can be off
+  by about one.
+- Dragging, touch, the keys, interrupted moves, clearing the chart, undo and a second tab.
+- The browser's storage, a save that can't be read, and the notices about damage.
+- The text of the positions: the table, the copy and the GPX file. A whole file is compared line by
+  line, and the printed positions are within 2 m in every row and column. No chart plotter has been
+  tried.
 - The estuary itself: that a fish can't leave by the top or bottom edge, that the tide opens the
   Wade, and that fourteen receivers are enough.
 

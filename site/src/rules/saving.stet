@@ -11,7 +11,7 @@ pub SavedMooring is Json
 
 pub fn entries_of(layout: Plan) -> List<SavedMooring> { layout.moored().map(entry_of) }
 
-// A damaged entry is left out, and takes no other with it.
+// An entry that's out of range or refused is left out, and the rest are kept.
 pub fn restore(chart: Chart, entries: [SavedMooring]) -> Plan {
   claim never panics
   claim terminates
