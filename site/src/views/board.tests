@@ -1,5 +1,6 @@
-import test_tabs { css }
-import ../page_helpers { open_planner }
+import random
+import test_tabs { BrowserTab, css }
+import ../page_helpers { open_planner, open_with }
 
 with test_tabs
 
@@ -9,4 +10,38 @@ test "a chart that isn't zoomed in stays still when the keys move a mooring" {
   tab.press_in("Mooring 4", "shift+up")
   tab.press("enter")
   expect tab.bounding_box(css("#chart")) == at_rest
+}
+
+// These are toward each edge and corner of the water, and near its middle.
+const far_flung: List<(Int, Int)> = [(0, 90), (319, 20), (140, 60), (319, 200), (130, 182)]
+
+fn expect_in_view(tab: BrowserTab, receiver: Int) {
+  (frame, chart) = (tab.bounding_box(css("#frame")), tab.bounding_box(css("#chart")))
+
+  // The chart fills its frame, to within half a pixel.
+  expect chart.x < frame.x + 0.5 and chart.x + chart.width > frame.x + frame.width - 0.5
+  expect chart.y < frame.y + 0.5 and chart.y + chart.height > frame.y + frame.height - 0.5
+
+  buoy = tab.bounding_box("Mooring {receiver}")
+  expect frame.x < buoy.x + buoy.width / 2.0 < frame.x + frame.width
+  expect frame.y < buoy.y + buoy.height / 2.0 < frame.y + frame.height
+}
+
+test "at any zoom, the chart fills its frame and shows the receiver that the keys are on" {
+  set_time_limit(120s)
+  zooms = each(0, 1, 2)
+  tab = open_with(far_flung)
+  tab.set_reduced_motion(true)
+  for _ in 0..zooms { tab.click("Zoom in") }
+
+  var chance = random.new(u64(zooms))
+  for receiver in 1..=far_flung.size {
+    tab.focus("Mooring {receiver}")
+    for _ in 0..3 {
+      tab.press("shift+" + ["left", "right", "up", "down"][chance.below(4)])
+      expect_in_view(tab, receiver)
+    }
+
+    tab.press(["enter", "escape"][chance.below(2)])
+  }
 }
