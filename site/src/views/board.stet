@@ -3,10 +3,21 @@ import extra/zoomable { Zoom, Zoomable }
 import ../hand
 import ../losses
 import ../planner
-import ../rules/grid { columns, rows }
+import ../point { middle_of }
+import ../rules/grid { Square, columns, rows }
 import ./listening { Glows, Thread }
 import ./receivers { Moorings }
 import ./seabed { Seabed }
+
+// Puts a square as near the frame's middle as it can go while the chart still fills the frame.
+fn centered_on(square: Square, scale: F64) -> Zoom {
+  (middle, half_frame) = (middle_of(square), 0.5 / scale)
+  Zoom.new(
+    scale: scale,
+    x: (middle.x / F64(columns)).clamp(half_frame, 1.0 - half_frame),
+    y: (middle.y / F64(rows)).clamp(half_frame, 1.0 - half_frame),
+  )
+}
 
 pub view Board() {
   var zoom = Zoom.new()
@@ -16,8 +27,7 @@ pub view Board() {
     restart on hand.load
 
     square = hand.load?.place else return
-    @zoom =
-      Zoom.new(scale: @zoom.scale, x: F64(square.x) / F64(columns), y: F64(square.y) / F64(rows))
+    @zoom = centered_on(square, @zoom.scale)
   }
 
   <div class="board">
