@@ -12,6 +12,14 @@ test "a chart that isn't zoomed in stays still when the keys move a mooring" {
   expect tab.bounding_box(css("#chart")) == at_rest
 }
 
+test "Tab brings a mooring into view if the zoom has left it outside the frame" {
+  tab = open_planner()
+  tab.click("Zoom in")
+  tab.press_in("Mooring 3", "tab")
+  expect tab.is_focused("Mooring 4")
+  expect tab.bounding_box("Mooring 4").overlaps(tab.bounding_box(css("#frame")))
+}
+
 // These are toward each edge and corner of the water, and near its middle.
 const far_flung: List<(Int, Int)> = [(0, 90), (319, 20), (140, 60), (319, 200), (130, 182)]
 
