@@ -43,13 +43,15 @@ test "at any zoom, the chart fills its frame and shows the receiver that the key
   for _ in 0..zooms { tab.click("Zoom in") }
 
   var chance = random.new(u64(zooms))
-  for receiver in 1..=far_flung.size {
-    tab.focus("Mooring {receiver}")
-    for _ in 0..3 {
-      tab.press("shift+" + ["left", "right", "up", "down"][chance.below(4)])
-      expect_in_view(tab, receiver)
-    }
-
+  tab.focus("Zoom in")
+  for receiver in reverse 1..far_flung.size + 1 {
+    tab.press("shift+tab")
+    expect tab.is_focused("Mooring {receiver}")
+    expect_in_view(tab, receiver)
+    key = ["left", "right", "up", "down"][chance.below(4)]
+    for _ in 0..=chance.below(6) { tab.press("shift+{key}") }
+    expect_in_view(tab, receiver)
     tab.press(["enter", "escape"][chance.below(2)])
+    expect_in_view(tab, receiver)
   }
 }
