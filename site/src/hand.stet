@@ -33,6 +33,10 @@ pub var dragged_to = Point { x: 0, y: 0 }
 
 pub live is_carrying_by_keys = @load is not none and @grip is none
 
+// The receiver that the keys are on, which a zoomed chart keeps in view.
+var followed: Receiver? = none
+pub live followed_square = if @followed is some(receiver) { shown_at(receiver) } else { none }
+
 // The plan as it would be if the load were put down now.
 pub live previewed = with_load(planner.layout, @load)
 
@@ -91,7 +95,7 @@ pub fn grab(receiver: Receiver, event: PointerEvent) {
   if event.button != 0 or (@grip is some(grip) and grip.pointer != event.id) { return }
   offset = Point { x: event.width / 2.0 - event.x, y: event.height / 2.0 - event.y }
   @grip = Grip { receiver, pointer: event.id, start: in_window(event), offset }
-  @selected = receiver
+  (@selected, @followed) = (receiver, none)
   if @load?.receiver != receiver { @load = none }
 }
 
@@ -158,14 +162,21 @@ pub fn press_key(receiver: Receiver, event: KeyEvent) {
   event.stop_propagation()
 }
 
+// A press gives a buoy the focus too, but the chart mustn't move under the pointer. So this waits
+// for the Tab key to come up.
+pub fn release_key(receiver: Receiver, event: KeyEvent) {
+  if event.key == "Tab" and @grip is none { @followed = receiver }
+}
+
 // The keys can't reach a receiver that has lost the focus, so it goes back.
 pub fn lose_focus() {
+  @followed = none
   if @grip is none { @load = none }
 }
 
 fn nudge(receiver: Receiver, dx: Int, dy: Int) {
-  from = carried_to(receiver) else planner.layout.mooring(receiver) else middle_of_frame()
-  @selected = receiver
+  from = shown_at(receiver) else middle_of_frame()
+  (@selected, @followed) = (receiver, receiver)
   @load = Load {
     receiver,
     place: square_at((from.x + dx).clamp(0, columns - 1), (from.y + dy).clamp(0, rows - 1)),
@@ -175,6 +186,11 @@ fn nudge(receiver: Receiver, dx: Int, dy: Int) {
 // This is none unless the receiver is being carried over the chart.
 pub fn carried_to(receiver: Receiver) -> Square? {
   if @load is some(carried) and carried.receiver == receiver { carried.place } else { none }
+}
+
+// Where a receiver's buoy is on the chart, if it's there at all.
+pub fn shown_at(receiver: Receiver) -> Square? {
+  carried_to(receiver) else planner.layout.mooring(receiver)
 }
 
 fn middle_of_frame() -> Square {

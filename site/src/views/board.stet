@@ -23,10 +23,9 @@ pub view Board() {
   var zoom = Zoom.new()
 
   task follow_the_keys {
-    run while hand.is_carrying_by_keys
-    restart on hand.load
+    restart on hand.followed_square
 
-    square = hand.load?.place else return
+    square = hand.followed_square else return
     @zoom = centered_on(square, @zoom.scale)
   }
 

@@ -33,7 +33,7 @@ view Buoy(receiver: Receiver, ...button) {
 pub view Moorings(zoom: F64) {
   for receiver in 1..=receiver_count {
     carried_to = hand.carried_to(receiver)
-    if (carried_to else planner.layout.mooring(receiver)) is some(square) {
+    if hand.shown_at(receiver) is some(square) {
       <div
         class="mooring"
         class.carried={carried_to is not none}
@@ -41,7 +41,7 @@ pub view Moorings(zoom: F64) {
         style.top="{middle_of(square).y * 100.0 / F64(rows)}%"
         style.scale="{1.0 / zoom}"
       >
-        <Buoy receiver={receiver} aria-label="Mooring {receiver}"/>
+        <Buoy receiver={receiver} aria-label="Mooring {receiver}" on.keyup={hand.release_key(receiver, event)}/>
         if carried_to is not none { <Sounder receiver={receiver} square={square}/> }
       </div>
     }
