@@ -183,3 +183,22 @@ test "a mooring's depth is given at low water, whatever the tide" {
   tab.pointer_up()
   expect tab.texts(css(".selection p")) == ["Mooring 3 11.2 m deep"]
 }
+
+test "a receiver that's taken over from the keys can stray off the chart and come back" {
+  tab = open_planner()
+  tab.press_in("Receiver 5", "enter")
+  carry(tab, "Mooring 5", 140, -8)
+  point_at_square(tab, 140, 60)
+  tab.pointer_up()
+  expect tab.texts(css(".toast")) == [] and drawn_at(tab, 5) == (140, 60)
+}
+
+test "a mooring can be dropped on a boat that has to be scrolled into view" {
+  tab = open_planner()
+  tab.resize(880, 500)
+  carry(tab, "Mooring 3", 206, 128)
+  tab.scroll_by("Mooring 3", 0.0, 290.0)
+  tab.point_at(css("#deck"), 600.0, 30.0)
+  tab.pointer_up()
+  expect tab.texts(css(".mooring")) == ["1", "2", "4"]
+}
