@@ -1,6 +1,7 @@
-import test_tabs { css }
+import test_tabs { BrowserTab, css }
 import ./page_helpers {
-  carry, drawn_at, drop_at, open_planner, pixels_to, point_at_square, set_weather, verdict,
+  carry, drawn_at, drop_at, open_planner, pixels_to, point_at_square, set_weather, shown_plan,
+  verdict,
 }
 
 with test_tabs
@@ -201,4 +202,48 @@ test "a mooring can be dropped on a boat that has to be scrolled into view" {
   tab.point_at(css("#deck"), 600.0, 30.0)
   tab.pointer_up()
   expect tab.texts(css(".mooring")) == ["1", "2", "4"]
+}
+
+// The places that a drag can take a receiver from.
+table Source | receiver: Int | buoy: Str {
+  rack       | 5             | "Receiver 5"
+  empty_slot | 3             | "Receiver 3"
+  water      | 3             | "Mooring 3"
+  keys       | 5             | "Mooring 5"
+}
+
+// Drags a receiver off the chart, over the boat and over land, and scrolls the page on the way.
+fn wander_from(tab: BrowserTab, source: Source) {
+  if source == :keys { tab.press_in("Receiver 5", "shift+down") }
+  tab.scroll_by(css("#chart"), 0.0, -999.0)
+  carry(tab, source.buoy, 206, 128)
+  tab.scroll_by("Mooring {source.receiver}", 0.0, tab.bounding_box(css("#deck")).y - 380.0)
+  for (x, y) in [(-2, 150), (150, 235), (184, 152)] { point_at_square(tab, x, y) }
+}
+
+test "what a drag does depends on its two ends, and not on the way between them" {
+  set_time_limit(120s)
+  source = each(Source.rack, :empty_slot, :water, :keys)
+  tab = open_planner()
+  tab.resize(880, 500)
+  before = shown_plan(tab)
+  others = before.filter(it => it.0 != source.receiver)
+
+  wander_from(tab, source)
+  point_at_square(tab, 200, 114)
+  tab.pointer_up()
+  expect shown_plan(tab) == before and tab.has_text(css(".toast"), "shipping lane")
+  tab.click("Dismiss")
+
+  wander_from(tab, source)
+  point_at_square(tab, 100, 140)
+  tab.pointer_up()
+  expect shown_plan(tab) == (others + [(source.receiver, 100, 140)]).sorted()
+  tab.press("ctrl+z")
+
+  // Only a drag that begins on the chart hauls a mooring in.
+  wander_from(tab, source)
+  tab.point_at(css("#deck"), 600.0, 30.0)
+  tab.pointer_up()
+  expect shown_plan(tab) == if source == :empty_slot { before } else { others }
 }
