@@ -19,7 +19,8 @@ pub data Load { receiver: Receiver, place: Square? }
 
 // A pointer that's down on a receiver. `start` is in the window's pixels, and `offset` is from the
 // pointer to the receiver's middle, which keeps it from jumping when it's taken by its edge.
-data Grip { receiver: Receiver, pointer: Int, start: Point, offset: Point }
+// `taken_from` is where on the chart its buoy was, or none if it was in the rack.
+data Grip { receiver: Receiver, pointer: Int, start: Point, offset: Point, taken_from: Square? }
 
 pub var selected: Receiver? = none
 pub var load: Load? = none
@@ -94,13 +95,15 @@ fn square_under(point: Point) -> Square? {
 pub fn grab(receiver: Receiver, event: PointerEvent) {
   if event.button != 0 or (@grip is some(grip) and grip.pointer != event.id) { return }
   offset = Point { x: event.width / 2.0 - event.x, y: event.height / 2.0 - event.y }
-  @grip = Grip { receiver, pointer: event.id, start: in_window(event), offset }
+  start = in_window(event)
+  taken_from = if is_over("#deck", start) { none } else { shown_at(receiver) }
+  @grip = Grip { receiver, pointer: event.id, start, offset, taken_from }
   (@selected, @followed) = (receiver, none)
   if @load?.receiver != receiver { @load = none }
 }
 
 pub fn drag(event: PointerEvent) {
-  Grip { receiver, pointer, start, offset } = @grip else return
+  Grip { receiver, pointer, start, offset, .. } = @grip else return
   if pointer != event.id
       or (@load is none and start.distance_to(in_window(event)) < drag_threshold) {
     return
@@ -111,13 +114,13 @@ pub fn drag(event: PointerEvent) {
 }
 
 pub fn release(event: PointerEvent) {
-  Grip { receiver, pointer, start, .. } = @grip else return
+  Grip { receiver, pointer, taken_from, .. } = @grip else return
   if pointer != event.id { return }
   carried = @load else return let_go()
   if carried.place is not none or not is_over("#deck", @dragged_to) { return put_down(carried) }
 
   // A drag that begins and ends on the deck is a change of mind, or a click that slipped.
-  if is_over("#deck", start) { let_go() } else { bring_aboard(receiver) }
+  if taken_from is none { let_go() } else { bring_aboard(receiver) }
 }
 
 // A click on the chart moors the selected receiver, if that's still aboard. A press that pans or
@@ -191,6 +194,11 @@ pub fn carried_to(receiver: Receiver) -> Square? {
 // Where a receiver's buoy is on the chart, if it's there at all.
 pub fn shown_at(receiver: Receiver) -> Square? {
   carried_to(receiver) else planner.layout.mooring(receiver)
+}
+
+// This is none unless a pointer is holding the receiver by its buoy on the chart.
+pub fn gripped_at(receiver: Receiver) -> Square? {
+  if @grip is some(grip) and grip.receiver == receiver { grip.taken_from } else { none }
 }
 
 fn middle_of_frame() -> Square {

@@ -31,6 +31,7 @@
 .mooring .buoy { --size: 20px; font-size: 11px; position: absolute; translate: -50% -50%; }
 .carried { z-index: 1; transition: none; }
 .carried .buoy { cursor: grabbing; }
+.unseen { opacity: 0; }
 
 .sounder {
   position: absolute;

@@ -33,10 +33,14 @@ view Buoy(receiver: Receiver, ...button) {
 pub view Moorings(zoom: F64) {
   for receiver in 1..=receiver_count {
     carried_to = hand.carried_to(receiver)
-    if hand.shown_at(receiver) is some(square) {
+    shown_at = hand.shown_at(receiver)
+
+    // A gripped buoy is what hears the pointer, so it stays, unseen, even if it has no place.
+    if (shown_at else hand.gripped_at(receiver)) is some(square) {
       <div
         class="mooring"
         class.carried={carried_to is not none}
+        class.unseen={shown_at is none}
         style.left="{middle_of(square).x * 100.0 / F64(columns)}%"
         style.top="{middle_of(square).y * 100.0 / F64(rows)}%"
         style.scale="{1.0 / zoom}"
