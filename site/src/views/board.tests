@@ -1,6 +1,6 @@
 import random
 import test_tabs { BrowserTab, css }
-import ../page_helpers { open_planner, open_with }
+import ../page_helpers { drawn_at, moorings, open_planner, open_with }
 
 with test_tabs
 
@@ -54,4 +54,26 @@ test "at any zoom, the chart fills its frame and shows the receiver that the key
     tab.press(["enter", "escape"][chance.below(2)])
     expect_in_view(tab, receiver)
   }
+}
+
+test "a pan that ends where it began doesn't moor the selected receiver" {
+  tab = open_planner()
+  tab.click("Receiver 7")
+  tab.click("Zoom in")
+  tab.point_at(css("#frame"), 500.0, 290.0)
+  tab.pointer_down()
+  for x in [700.0, 501.0] { tab.point_at(css("#frame"), x, 290.0) }
+  tab.pointer_up()
+  expect moorings(tab) == ["1", "2", "3", "4"]
+}
+
+test "a pinch whose second finger lands on a buoy zooms in, and leaves that mooring alone" {
+  tab = open_planner()
+  tab.resize(390, 800)
+  tab.finger_down(css("#frame"), 150.0, 120.0)
+  tab.finger_down("Mooring 2", 8.0, 8.0, finger: 2)
+  tab.finger_move(css("#frame"), 100.0, 120.0)
+  tab.finger_move(css("#frame"), 320.0, 120.0, finger: 2)
+  for finger in [1, 2] { tab.finger_up(finger: finger) }
+  expect drawn_at(tab, 2) == (222, 102) and tab.bounding_box(css("#chart")).width > 600.0
 }
