@@ -1,6 +1,6 @@
 import random
 import test_tabs { BrowserTab, css }
-import ../page_helpers { drawn_at, moorings, open_planner, open_with }
+import ../page_helpers { drawn_at, moorings, open_planner, open_with, pixels_to }
 
 with test_tabs
 
@@ -76,4 +76,43 @@ test "a pinch whose second finger lands on a buoy zooms in, and leaves that moor
   tab.finger_move(css("#frame"), 320.0, 120.0, finger: 2)
   for finger in [1, 2] { tab.finger_up(finger: finger) }
   expect drawn_at(tab, 2) == (222, 102) and tab.bounding_box(css("#chart")).width > 600.0
+}
+
+fn show_all(tab: BrowserTab) {
+  if tab.is_enabled("Show all") { tab.click("Show all") }
+}
+
+test "no pan or pinch changes the plan, and a tap still moors afterward" {
+  set_time_limit(120s)
+
+  // These are the squares where the fingers land, in order.
+  water = (100, 140)
+  buoy = (222, 102)
+  starts: List<(Int, Int)> = each([water], [water, (140, 60)], [water, buoy], [buoy, water])
+  tab = open_planner()
+  tab.resize(390, 800)
+  places = starts.map(((x, y)) => pixels_to(tab, x, y))
+
+  for mover in 0..starts.size {
+    for comes_back in [false, true] {
+      show_all(tab)
+
+      // Unless the chart is zoomed in, the browser takes a single finger for scrolling.
+      if starts.size == 1 { tab.click("Zoom in") }
+      tab.tap("Receiver 7")
+      for i, (x, y) in places { tab.finger_down(css("#frame"), x, y, finger: i + 1) }
+      (left, top) = places[mover]
+      tab.finger_move(css("#frame"), left + 60.0, top, finger: mover + 1)
+      if comes_back { tab.finger_move(css("#frame"), left, top, finger: mover + 1) }
+      for i in 0..starts.size { tab.finger_up(finger: i + 1) }
+      expect tab.is_disabled("Undo") and tab.count(css(".toast")) == 0
+    }
+  }
+
+  show_all(tab)
+  tab.tap("Receiver 7")
+  (x, y) = pixels_to(tab, 140, 60)
+  tab.finger_down(css("#chart"), x, y)
+  tab.finger_up()
+  expect drawn_at(tab, 7) == (140, 60)
 }
