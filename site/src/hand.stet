@@ -1,6 +1,7 @@
 // Picking a receiver up, carrying it by pointer or by keys, and putting it down. The plan doesn't
 // change until it's put down, so a move that's interrupted leaves nothing behind.
 import page
+import extra/gestures
 import widgets/toasts
 import ./planner
 import ./point { Point }
@@ -26,8 +27,8 @@ pub var selected: Receiver? = none
 pub var load: Load? = none
 var grip: Grip? = none
 
-// Where in the window the chart itself was pressed.
-var pressed_at: Point? = none
+// The pointers that are down on the chart itself, to click, pan or pinch it.
+var on_chart = gestures.Pointers.new()
 
 // Where in the window a dragged receiver is.
 pub var dragged_to = Point { x: 0, y: 0 }
@@ -48,7 +49,9 @@ fn with_load(take layout: Plan, carried: Load?) -> Plan {
 
 pub fn deselect() { @selected = none }
 
-pub fn let_go() { (@load, @grip, @pressed_at) = (none, none, none) }
+pub fn let_go() {
+  (@load, @grip, @on_chart) = (none, none, gestures.Pointers.new())
+}
 
 // A pointer that's lifted over another window may never be reported.
 task let_go_on_leaving {
@@ -93,6 +96,10 @@ fn square_under(point: Point) -> Square? {
 }
 
 pub fn grab(receiver: Receiver, event: PointerEvent) {
+  // A pinch's second finger is left to the chart. Any other press is kept from panning it.
+  if event.touch and @on_chart.count() > 0 { return }
+  event.stop_propagation()
+
   if event.button != 0 or (@grip is some(grip) and grip.pointer != event.id) { return }
   offset = Point { x: event.width / 2.0 - event.x, y: event.height / 2.0 - event.y }
   start = in_window(event)
@@ -123,17 +130,28 @@ pub fn release(event: PointerEvent) {
   if taken_from is none { let_go() } else { bring_aboard(receiver) }
 }
 
+// The chart hears a press and its frame hears the rest, so they're measured from a common corner.
+fn from_window(event: PointerEvent) -> PointerEvent {
+  PointerEvent { ..event, x: event.client_x, y: event.client_y }
+}
+
 // A click on the chart moors the selected receiver, if that's still aboard. A press that pans or
 // pinches the chart isn't a click.
 pub fn press_chart(event: PointerEvent) {
-  @pressed_at = if event.button == 0 and @pressed_at is none { in_window(event) } else { none }
+  if event.button != 0 { return }
+
+  // A finger that has only just landed on a mooring was the start of a pinch.
+  if @load is none and @grip is some(grip) and grip.taken_from is not none { @grip = none }
+  @on_chart.press(from_window(event))
 }
 
+pub fn move_over_chart(event: PointerEvent) { _ = @on_chart.move(from_window(event)) }
+
 pub fn release_chart(event: PointerEvent) {
-  start = @pressed_at.take() else return
-  if @grip is not none or start.distance_to(in_window(event)) >= drag_threshold { return }
+  is_click = @on_chart.lift(from_window(event))
+  if not is_click or @grip is not none { return }
   if @selected is some(receiver) and planner.layout.mooring(receiver) is none {
-    put_down(Load { receiver, place: square_under(start) })
+    put_down(Load { receiver, place: square_under(in_window(event)) })
   } else {
     @selected = none
   }

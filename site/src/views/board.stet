@@ -36,6 +36,7 @@ pub view Board() {
       class="frame"
       most={4.0}
       zoom={edit @zoom}
+      on.pointermove={hand.move_over_chart(event)}
       on.pointerup={hand.release_chart(event)}
       on.pointercancel={hand.let_go()}
     >

@@ -116,3 +116,15 @@ test "no pan or pinch changes the plan, and a tap still moors afterward" {
   tab.finger_up()
   expect drawn_at(tab, 7) == (140, 60)
 }
+
+test "a click that slips by a pixel still moors, when the chart is zoomed in" {
+  tab = open_planner()
+  tab.click("Receiver 7")
+  tab.click("Zoom in")
+  (x, y) = pixels_to(tab, 140, 100)
+  tab.point_at(css("#chart"), x, y)
+  tab.pointer_down()
+  tab.point_at(css("#chart"), x + 1.0, y)
+  tab.pointer_up()
+  expect drawn_at(tab, 7) == (140, 100)
+}

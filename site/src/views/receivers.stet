@@ -13,11 +13,7 @@ view Buoy(receiver: Receiver, ...button) {
     class.selected={hand.selected == receiver}
     class.weak={losses.is_weak_link(receiver)}
     class.lost={losses.lost == receiver}
-    on.pointerdown={
-      // Otherwise the chart would pan under it.
-      event.stop_propagation()
-      hand.grab(receiver, event)
-    }
+    on.pointerdown={hand.grab(receiver, event)}
     on.pointermove={hand.drag(event)}
     on.pointercancel={hand.let_go()}
     on.click={if event.click_count == 0 { hand.toggle(receiver) }}
