@@ -100,3 +100,15 @@ test "a glow covers what its receiver hears, to within a square of the edge" {
     expect squares_around(square, 1).any(it => heard.has(it) == is_lit)
   }
 }
+
+test "a fish that doubles back behind Long Holm isn't said to have crossed the Wade" {
+  tab = open_with([
+    (213, 170), (232, 166), (243, 148), (243, 130), (243, 110), (240, 96), (216, 41), (216, 59),
+  ])
+  set_weather(tab, "Rough")
+  tab.type("Tide", "150")
+
+  // The Wade is too shallow at this tide, and the thread doesn't go near its crest.
+  expect not drawn_thread(tab).any(it => it.x < 195.0 and it.y > 150.0)
+  expect tab.texts(css(".verdict strong")) == ["down the main channel"]
+}
