@@ -7,11 +7,27 @@ pub fn meters(centimeters: Int) -> Text { "{centimeters / 100}.{centimeters % 10
 // This line runs through both Heron Island and Long Holm, which divide it into three passages.
 const narrows_x = 204.0
 
-// Names the passage by which a thread leaves the estuary.
-pub fn passage(thread: [Point]) -> Str {
-  last_inside = thread.last_where(it => it.x < narrows_x) else panic("a thread begins at the river")
-  if last_inside.y < 75.0 { return "through North Gut" }
-  if last_inside.y < 147.0 { "down the main channel" } else { "over the Wade" }
+fn passage_at(y: F64) -> Literal {
+  if y < 75.0 { return "through North Gut" }
+  if y < 147.0 { "down the main channel" } else { "over the Wade" }
+}
+
+// Names a passage by which a thread leaves the estuary. It may nose into others from either end, so
+// a crossing that it takes back doesn't count.
+pub fn passage(thread: [Point]) -> Text {
+  var times_out = Map<Text, Int>()
+  for i in 1..thread.size {
+    (was_inside, is_inside) = (thread[i - 1].x < narrows_x, thread[i].x < narrows_x)
+    if was_inside != is_inside {
+      times_out.get_or_insert(passage_at(thread[i].y), 0) += if was_inside { 1 } else { -1 }
+    }
+  }
+
+  for name, times in times_out {
+    if times > 0 { return name }
+  }
+
+  panic("a thread runs from the river to the sea")
 }
 
 pub fn obstacle(reason: Refusal) -> Text {
