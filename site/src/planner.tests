@@ -123,3 +123,16 @@ test "an open page keeps its plan if the save is damaged, and its next change me
   tab.reload()
   expect moorings(tab) == ["1", "4"] and notices(tab).is_empty()
 }
+
+// A test can't kill the browser. But only :unsent outlasts that, and what it puts back afterward
+// comes as an outside change.
+test "a move is saved where a crash can't take it, and the page shows it when it's put back" {
+  tab = open_tab("/")
+  tab.press_in("Mooring 2", "delete")
+  kept = tab.stored(:unsent, "moorings")
+  expect kept is not none
+
+  restarted = open_tab("/", browser: "restarted")
+  restarted.store(:unsent, "moorings", kept)
+  expect moorings(restarted) == ["1", "3", "4"]
+}
