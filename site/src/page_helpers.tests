@@ -1,5 +1,5 @@
 // What the page tests share: ways to work the page, and to read back what it shows.
-import test_tabs { BrowserTab, css, open_blank_tab }
+import test_tabs { BrowserTab, TabStorageArea, css, open_blank_tab, open_tab }
 import ./drawing/paths { covers, points_of }
 import ./point { Point }
 
@@ -73,10 +73,10 @@ pub fn open_with(places: [(Int, Int)]) -> BrowserTab {
 }
 
 // Opens the page with this text as its saved plan.
-pub fn open_on(saved: Str) -> BrowserTab {
-  tab = open_blank_tab()
-  tab.store(:local, "moorings", saved)
-  tab.visit("/")
+pub fn open_on(saved: Str, area: TabStorageArea = :unsent) -> BrowserTab {
+  tab = open_tab("/")
+  tab.store(area, "moorings", saved)
+  tab.reload()
   tab
 }
 

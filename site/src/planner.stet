@@ -19,21 +19,28 @@ pub live chart = estuary.sturry()
 pub var chosen = Conditions { weather: :calm, tide: 50 }
 var history = undo.History<Plan>.new()
 
-// Undo would erase what another tab has done, so its changes end this tab's history.
-live saved = storage.slot("moorings", example, on.outside_change: @history.clear())
+// Only :unsent outlasts a browser that's killed. Undo would erase what another tab has done, so its
+// changes end this tab's history.
+live saved = storage.slot("moorings", example, area: :unsent, on.outside_change: @history.clear())
 
-// The example never stands in for a save that can't be read, since it could be taken for that plan.
-var opening_plan: List<SavedMooring> = if @saved.is_unreadable { [] } else { example }
+// Earlier versions saved the plan here. It's never written, and is read until there's a newer save.
+live older = storage.slot("moorings", example)
+live is_unreadable = @saved.is_unreadable or (@saved.found is none and @older.is_unreadable)
+
+// No other plan stands in for a save that can't be read, since it could be taken for that one.
+var opened_unreadable = @is_unreadable
+live stand_in: List<SavedMooring> = if @opened_unreadable { [] } else { @older.found else example }
+live saved_entries = @saved.found else @stand_in
 
 // The plan that's shown is rebuilt from what's saved, so the claims below are about that.
-pub live layout = saving.restore(@chart, @saved.found else @opening_plan)
+pub live layout = saving.restore(@chart, @saved_entries)
 
 pub type Damage = unreadable | partial(left_out: Int)
 
 // What's wrong with the save, if anything. The next change replaces it.
 pub live damage: Damage? = {
-  left_out = (@saved.found?.size else 0) - @layout.moored().size
-  if @saved.is_unreadable { :unreadable } else if left_out > 0 { :partial(left_out) } else { none }
+  left_out = @saved_entries.size - @layout.moored().size
+  if @is_unreadable { :unreadable } else if left_out > 0 { :partial(left_out) } else { none }
 }
 
 pub live can_undo = @history.can_undo()

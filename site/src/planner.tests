@@ -95,7 +95,7 @@ test "one bad entry in a save costs only that mooring, and the page says so" {
 
   tab.press_in("Mooring 5", "delete")
   expect notices(tab).is_empty()
-  expect tab.stored(:local, "moorings") == `[{"receiver":14,"x":205,"y":128}]`
+  expect tab.stored(:unsent, "moorings") == `[{"receiver":14,"x":205,"y":128}]`
 }
 
 test "a save that can't be read gives an empty chart and a notice, and its text is kept" {
@@ -104,19 +104,19 @@ test "a save that can't be read gives an empty chart and a notice, and its text 
   tab = open_on(text)
   expect moorings(tab).is_empty() and verdict(tab) == "Gate open"
   expect notices(tab) == ["The saved plan couldn't be read. Your next change will replace it."]
-  expect tab.stored(:local, "moorings") == text
+  expect tab.stored(:unsent, "moorings") == text
 
   tab.press_in("Receiver 6", "shift+up")
   tab.press("enter")
   expect moorings(tab) == ["6"] and notices(tab).is_empty()
-  expect tab.stored(:local, "moorings.unread") == text
+  expect tab.stored(:unsent, "moorings.unread") == text
 }
 
 test "an open page keeps its plan if the save is damaged, and its next change mends that" {
   tab = open_tab("/")
   expect moorings(tab) == ["1", "2", "3", "4"] and notices(tab).is_empty()
   tab.press_in("Mooring 2", "delete")
-  tab.store(:local, "moorings", "[")
+  tab.store(:unsent, "moorings", "[")
   expect moorings(tab) == ["1", "3", "4"] and notices(tab).size == 1
 
   tab.press_in("Mooring 3", "delete")
@@ -135,4 +135,30 @@ test "a move is saved where a crash can't take it, and the page shows it when it
   restarted = open_tab("/", browser: "restarted")
   restarted.store(:unsent, "moorings", kept)
   expect moorings(restarted) == ["1", "3", "4"]
+}
+
+test "an earlier version's plan is taken up, and doesn't come back once it has been changed" {
+  tab = open_on(`[{"receiver":5,"x":216,"y":49},{"receiver":14,"x":205,"y":128}]`, area: :local)
+  expect moorings(tab) == ["5", "14"] and notices(tab).is_empty()
+  tab.press_in("Mooring 5", "delete")
+  expect tab.stored(:unsent, "moorings") == `[{"receiver":14,"x":205,"y":128}]`
+
+  tab.click("Clear the chart")
+  tab.reload()
+  expect moorings(tab).is_empty()
+
+  tab.store(:unsent, "moorings", "[")
+  tab.reload()
+  expect moorings(tab).is_empty() and notices(tab).size == 1
+}
+
+test "an earlier version's damaged save gets a notice too, and its text is left where it was" {
+  text = each(`[{"rece`, `[{"receiver":15,"x":140,"y":60}]`)
+  tab = open_on(text, area: :local)
+  expect moorings(tab).is_empty() and notices(tab).size == 1
+
+  tab.press_in("Receiver 6", "shift+up")
+  tab.press("enter")
+  expect moorings(tab) == ["6"] and notices(tab).is_empty()
+  expect tab.stored(:local, "moorings") == text
 }

@@ -41,7 +41,11 @@ pub view Moorings(zoom: F64) {
         style.top="{middle_of(square).y * 100.0 / F64(rows)}%"
         style.scale="{1.0 / zoom}"
       >
-        <Buoy receiver={receiver} aria-label="Mooring {receiver}" on.keyup={hand.release_key(receiver, event)}/>
+        <Buoy
+          receiver={receiver}
+          aria-label="Mooring {receiver}"
+          on.keyup={hand.release_key(receiver, event)}
+        />
         if carried_to is not none { <Sounder receiver={receiver} square={square}/> }
       </div>
     }
