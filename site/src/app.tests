@@ -70,6 +70,7 @@ test "the help gives the model's figures, and closes" {
   tab.click("How it works")
   expect tab.has_text(css("dialog"), "500 m in calm weather and 300 m in rough")
   expect tab.has_text(css("dialog"), "It needs 0.5 m of water")
+  expect tab.has_text(css("dialog"), "closed at every step can still have a gap between two")
   tab.press("escape")
   expect tab.count(css("dialog")) == 0
 }

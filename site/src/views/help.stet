@@ -25,7 +25,8 @@ pub view Help(on.close) {
       <strong>"The fish. "</strong>
       "It enters anywhere on the west edge and makes for the east edge. It needs "
       "{words.meters(swimming_depth)} of water, and can slip through a gap of one square. The tide "
-      "stands still while it swims."
+      "stands still while it swims, at one of the slider's steps. So a gate that's closed at every "
+      "step can still have a gap between two, or let out a fish that waits for the tide."
     </p>
     <p>
       <strong>"The moorings. "</strong>
