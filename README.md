@@ -9,19 +9,33 @@ in Stet. Stet's pages are experimental, and this one has been tried only in Chro
     stet test           # runs the tests, some of them in Chromium
     stet release        # writes the site to site/dist
 
+## Questions for the owner
+
+- **Should the tiles allow for a moving tide?** They try nine fixed heights. Of some 9,700 random
+  plans with shallow moorings that were closed at all nine in one weather, 15 let out a fish that
+  waits for the tide, and one was open at 0.24 m. The alternative is one search across all tides.
+- **Should a mooring need some depth?** Any ground that never dries will do. So the example's
+  mooring 4 is in 4 cm at low water, hears at full range, and is listed for the boat as 0.0 m.
+- **Should moorings have to be 100 m apart?** They do, though the brief doesn't ask for it.
+- **Should "Clear the chart" ask first?** It can be undone, but not after a reload or a change in
+  another tab.
+
 ## Using it
 
 - **Drag** a receiver from the boat onto the water, or click it and then click the chart. It glows
   with the water that it hears, and any unheard route is a bright thread. With the keyboard, Tab to
-  a receiver, move it with the arrows, and moor it with Enter.
+  a receiver, move it with the arrows, and moor it with Enter. It goes back if the focus leaves it
+  first.
+- **Zoom and pan** with the buttons, a drag or a pinch. A zoomed chart follows the keys. A finger on
+  a buoy drags that, unless it's part of a pinch whose other finger is on the open chart.
 - **Change the weather and the tide.** A grid of tiles grades the plan in all 27 combinations.
 - **Look for amber buoys.** Losing any one of those would open the gate. Choose one under "If one
   receiver is lost" to see the gap.
 - **Press Positions** to copy out the latitudes and longitudes, or to download them as GPX.
 
-The plan is saved in the browser, and each change can be undone. The weather, the tide and the undo
-history start afresh at a reload. Fourteen receivers are enough to close the gate in all 27
-conditions with any one of them lost.
+The plan is saved in the browser, where it outlasts a crash, and each change can be undone. The
+weather, the tide and the undo history start afresh at a reload. Fourteen receivers are enough to
+close the gate in all 27 conditions with any one of them lost.
 
 A first visit begins with four example moorings. If the save is damaged, a notice above the chart
 says so until the next change replaces it:
@@ -31,6 +45,10 @@ says so until the next change replaces it:
 - If the save can't be read at all, as when it's cut short or a field is missing, the chart opens
   empty, and a tab that's already open keeps its plan. At the next change the old text is kept in
   the browser's storage, as "moorings.unread".
+
+The save is in Stet's `:unsent` area. Until there's one, the page reads any plan that an earlier
+version left in `:local`, which it never changes. Clearing the site's data brings back the example,
+even in a tab that's open.
 
 ## The model
 
@@ -64,9 +82,10 @@ These hold in that model for any chart, plan, weather and tide.
 - **In every plan, the moorings are at least 100 m apart.** No move, and no list of saved positions,
   can put one on drying ground or in the lane (plan.stet, chart.stet, saving.stet).
 - **A refused move changes nothing, and its reason is true.** A move is refused only for the reasons
-  above. When the page moors a receiver in a new place or brings it aboard, it saves, and the plan
-  that's rebuilt from that save differs in just that receiver (plan.stet, planner.stet). The claims
-  in planner.stet rest on Stet's experimental model of a page.
+  above. When the page moors a receiver in a new place or brings it aboard, it asks to save a
+  list, and the plan that's rebuilt from that differs in just that receiver (plan.stet,
+  planner.stet). The claims in planner.stet rest on Stet's experimental model of a page. That the
+  list reaches the browser, and that the place is the one under the pointer, are only tested.
 - **A saved plan comes back whole,** through its JSON too. From a damaged list, no mooring is made
   up, and each entry on good ground comes back unless another is less than 100 m from it or gives
   its receiver another place (saving.stet). That the browser gives back what was saved is only
@@ -94,8 +113,11 @@ step of the smoothing is checked too, and is skipped if it would leave unheard w
   needs, each weather's range, which squares are neighbors, and which edges are river and sea.
 - The coast and the glows. They're smoothed from squares, so at a sharp corner an outline can be off
   by about one.
+- That the shipping lane in the rules is the one that's drawn, and which passage the verdict names.
 - Dragging, touch, the keys, interrupted moves, clearing the chart, undo and a second tab.
-- The browser's storage, a save that can't be read, and the notices about damage.
+- That the chart fills its frame and follows the keys, and that a pan or a pinch moves no mooring.
+- The browser's storage, a save that can't be read, and the notices about damage. No test kills the
+  browser, which has been tried only by hand.
 - The text of the positions: the table, the copy and the GPX file. A whole file is compared line by
   line, and the printed positions are within 2 m in every row and column. No chart plotter has been
   tried.
@@ -110,4 +132,5 @@ hand.stet (a receiver being moved), fish.stet, losses.stet and outlook.stet.
 
 The page uses Stet's look, icons, zoomable, data_table, undo, dialog, toasts, tooltips and
 shortcuts. It leaves out tabs, since the verdict, the tiles and the weak links are read together.
-Buoys are dragged by plain pointer handlers, since extra/gestures moves a whole picture.
+extra/gestures tells a click on the chart from a pan. It's made to move a whole picture, so buoys are
+dragged by plain pointer handlers.
