@@ -11,14 +11,8 @@ in Stet. Stet's pages are experimental, and this one has been tried only in Chro
 
 ## Questions for the owner
 
-- **Should the tiles allow for a moving tide?** They try nine fixed heights. Of some 9,700 random
-  plans with shallow moorings that were closed at all nine in one weather, 15 let out a fish that
-  waits for the tide, and one was open at 0.24 m. The alternative is one search across all tides.
 - **Should a mooring need some depth?** Any ground that never dries will do. So the example's
   mooring 4 is in 4 cm at low water, hears at full range, and is listed for the boat as 0.0 m.
-- **Should moorings have to be 100 m apart?** They do, though the brief doesn't ask for it.
-- **Should "Clear the chart" ask first?** It can be undone, but not after a reload or a change in
-  another tab.
 
 ## Using it
 
@@ -61,8 +55,7 @@ The chart is 8 km by 5.5 km, in squares of 25 m. The river is its west edge and 
 - A fish needs half a meter of water. It can pass through a gap of one square, but not between two
   squares that meet at a corner.
 - A mooring is refused on land, on ground that dries at the lowest tide (even while that's covered),
-  in the shipping lane, and off the chart. It's also refused less than 100 m from another, which the
-  brief doesn't ask for. That keeps one buoy from being stacked on another.
+  in the shipping lane, and off the chart. It's also refused less than 100 m from another.
 
 ## What's proved
 
