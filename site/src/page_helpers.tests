@@ -33,6 +33,28 @@ pub fn open_planner() -> BrowserTab {
   tab
 }
 
+pub fn open_on_phone() -> BrowserTab {
+  tab = open_planner()
+  tab.resize(390, 800)
+  tab
+}
+
+// Where the middle of something is, in pixels from the page's corner. Fingers are placed by these,
+// since the chart and its buoys can move under them.
+pub fn spot_of(tab: BrowserTab, target: Str) -> Point {
+  (whole, box) = (tab.bounding_box(css("main")), tab.bounding_box(target))
+  Point { x: box.x + box.width / 2.0 - whole.x, y: box.y + box.height / 2.0 - whole.y }
+}
+
+pub fn land(tab: BrowserTab, finger: Int, spot: Point) {
+  tab.finger_down(css("main"), spot.x, spot.y, finger: finger)
+}
+
+// Slides a finger until it's this many pixels from a spot.
+pub fn slide(tab: BrowserTab, finger: Int, spot: Point, east: F64 = 0.0, north: F64 = 0.0) {
+  tab.finger_move(css("main"), spot.x + east, spot.y - north, finger: finger)
+}
+
 // Where the middle of a square is, in pixels from the chart's corner.
 pub fn pixels_to(tab: BrowserTab, x: Int, y: Int) -> (F64, F64) {
   scale = tab.bounding_box(css("#chart")).width / 320.0

@@ -1,6 +1,9 @@
 import random
 import test_tabs { BrowserTab, css }
-import ../page_helpers { drawn_at, moorings, open_planner, open_with, pixels_to }
+import ../page_helpers {
+  drawn_at, moorings, land, open_on_phone, open_planner, open_with, pixels_to, shown_plan, slide,
+  spot_of,
+}
 
 with test_tabs
 
@@ -127,4 +130,24 @@ test "a click that slips by a pixel still moors, when the chart is zoomed in" {
   tab.point_at(css("#chart"), x + 1.0, y)
   tab.pointer_up()
   expect drawn_at(tab, 7) == (140, 100)
+}
+
+// How far the chart is enlarged.
+fn scale_of(tab: BrowserTab) -> F64 {
+  tab.bounding_box(css("#chart")).width / tab.bounding_box(css("#frame")).width
+}
+
+test "a pinch with both fingers on buoys zooms in, and moves no mooring" {
+  set_time_limit(120s)
+  (first, second, north) = each((2, 3, 40.0), (3, 2, -40.0), (2, 2, 40.0))
+  tab = open_on_phone()
+  before = shown_plan(tab)
+  (one, other) = (spot_of(tab, "Mooring {first}"), spot_of(tab, "Mooring {second}"))
+  land(tab, 1, one)
+  land(tab, 2, other)
+  slide(tab, 1, one, north: north)
+  slide(tab, 2, other, north: -north)
+  for finger in [1, 2] { tab.finger_up(finger: finger) }
+  expect shown_plan(tab) == before and tab.is_disabled("Undo")
+  expect scale_of(tab) > 2.0
 }
