@@ -46,6 +46,12 @@ pub fn spot_of(tab: BrowserTab, target: Str) -> Point {
   Point { x: box.x + box.width / 2.0 - whole.x, y: box.y + box.height / 2.0 - whole.y }
 }
 
+pub fn spot_of_square(tab: BrowserTab, x: Int, y: Int) -> Point {
+  (whole, chart) = (tab.bounding_box(css("main")), tab.bounding_box(css("#chart")))
+  (left, top) = pixels_to(tab, x, y)
+  Point { x: chart.x + left - whole.x, y: chart.y + top - whole.y }
+}
+
 pub fn land(tab: BrowserTab, finger: Int, spot: Point) {
   tab.finger_down(css("main"), spot.x, spot.y, finger: finger)
 }

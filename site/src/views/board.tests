@@ -2,8 +2,9 @@ import random
 import test_tabs { BrowserTab, css }
 import ../page_helpers {
   drawn_at, moorings, land, open_on_phone, open_planner, open_with, pixels_to, shown_plan, slide,
-  spot_of,
+  spot_of, spot_of_square,
 }
+import ../point { Point }
 
 with test_tabs
 
@@ -150,4 +151,81 @@ test "a pinch with both fingers on buoys zooms in, and moves no mooring" {
   for finger in [1, 2] { tab.finger_up(finger: finger) }
   expect shown_plan(tab) == before and tab.is_disabled("Undo")
   expect scale_of(tab) > 2.0
+}
+
+// What a finger can land on in the chart's frame.
+type Landing = water | buoy | zoom_button
+
+// Fingers 1 and 2 each have a spot of their own on each of those.
+fn spot_on(tab: BrowserTab, landing: Landing, finger: Int) -> Point {
+  match landing {
+    :water => spot_of_square(tab, 60 + 40 * finger, 220 - 80 * finger)
+    :buoy => spot_of(tab, "Mooring {finger + 1}")
+    :zoom_button => spot_of(tab, if finger == 1 { "Zoom in" } else { "Show all" })
+  }
+}
+
+// Moves fingers 1 and 2 until they're twice as far apart.
+fn spread(tab: BrowserTab, one: Point, other: Point) {
+  slide(tab, 1, other.toward(one, 1.5))
+  slide(tab, 2, one.toward(other, 1.5))
+}
+
+test "wherever two fingers land, the chart zooms as they spread, and the plan is left alone" {
+  set_time_limit(120s)
+  (first, second) = each(
+    (Landing.water, Landing.water),
+    (:water, :buoy),
+    (:buoy, :water),
+    (:buoy, :buoy),
+    (:buoy, :zoom_button),
+    (:zoom_button, :buoy),
+  )
+  tab = open_on_phone()
+  before = shown_plan(tab)
+  for (lifted, left) in [(1, 2), (2, 1)] {
+    tab.tap("Receiver 7")
+    (one, other) = (spot_on(tab, first, 1), spot_on(tab, second, 2))
+    land(tab, 1, one)
+    land(tab, 2, other)
+    spread(tab, one, other)
+    tab.finger_up(finger: lifted)
+
+    // The finger that's left behind doesn't begin a drag either.
+    slide(tab, left, spot_of(tab, css("#frame")))
+    tab.finger_up(finger: left)
+    expect (scale_of(tab) - 2.0).abs() < 0.05
+    expect shown_plan(tab) == before and tab.is_disabled("Undo") and tab.count(css(".toast")) == 0
+    show_all(tab)
+  }
+
+  drag_mooring_2(tab)
+  tab.finger_up()
+  expect drawn_at(tab, 2) == (100, 140)
+}
+
+fn drag_mooring_2(tab: BrowserTab) {
+  land(tab, 1, spot_of(tab, "Mooring 2"))
+  slide(tab, 1, spot_of_square(tab, 100, 140))
+}
+
+test "a finger that lands during a drag moves nothing, and makes a pinch with the next one" {
+  set_time_limit(120s)
+  landing = each(Landing.all)
+  tab = open_on_phone()
+  var expected = shown_plan(tab)
+  expected[1] = (2, 100, 140)
+
+  drag_mooring_2(tab)
+  other = spot_on(tab, landing, 2)
+  land(tab, 2, other)
+  for east in [40.0, 0.0] { slide(tab, 2, other, east: east) }
+  tab.finger_up()
+  expect shown_plan(tab) == expected and scale_of(tab) == 1.0
+
+  one = spot_of(tab, "Mooring 1")
+  land(tab, 1, one)
+  spread(tab, one, other)
+  for finger in [1, 2] { tab.finger_up(finger: finger) }
+  expect shown_plan(tab) == expected and (scale_of(tab) - 2.0).abs() < 0.05
 }
