@@ -20,8 +20,9 @@ in Stet. Stet's pages are experimental, and this one has been tried only in Chro
   with the water that it hears, and any unheard route is a bright thread. With the keyboard, Tab to
   a receiver, move it with the arrows, and moor it with Enter. It goes back if the focus leaves it
   first.
-- **Zoom and pan** with the buttons, a drag or a pinch. A zoomed chart follows the keys. A finger on
-  a buoy drags that, unless it's part of a pinch whose other finger is on the open chart.
+- **Zoom and pan** with the buttons, a drag or a pinch. A zoomed chart follows the keys. Two fingers
+  on the chart are a pinch wherever they land, unless the first has begun to drag a mooring. Then
+  the second does nothing until that's put down.
 - **Change the weather and the tide.** A grid of tiles grades the plan in all 27 combinations.
 - **Look for amber buoys.** Losing any one of those would open the gate. Choose one under "If one
   receiver is lost" to see the gap.
@@ -126,4 +127,5 @@ hand.stet (a receiver being moved), fish.stet, losses.stet and outlook.stet.
 The page uses Stet's look, icons, zoomable, data_table, undo, dialog, toasts, tooltips and
 shortcuts. It leaves out tabs, since the verdict, the tiles and the weak links are read together.
 extra/gestures tells a click on the chart from a pan. It's made to move a whole picture, so buoys are
-dragged by plain pointer handlers.
+dragged by plain pointer handlers. Zoomable would take over a finger that's dragging one, so it
+doesn't hear a pinch that begins on a buoy, and views/board.stet applies that to its zoom.

@@ -27,13 +27,18 @@ pub var selected: Receiver? = none
 pub var load: Load? = none
 var grip: Grip? = none
 
-// The pointers that are down on the chart itself, to click, pan or pinch it.
+// The pointers that are down on the chart. A finger on a buoy counts, as it may begin a pinch.
 var on_chart = gestures.Pointers.new()
+
+// Whether the first of those came down on the bare chart, with no receiver gripped. Only then can
+// they be a click, and only then does Zoomable hear them land, since it would take over a drag.
+var began_on_bare_chart = false
 
 // Where in the window a dragged receiver is.
 pub var dragged_to = Point { x: 0, y: 0 }
 
 pub live is_carrying_by_keys = @load is not none and @grip is none
+live grips_a_mooring = @grip is some(grip) and grip.taken_from is not none
 
 // The receiver that the keys are on, which a zoomed chart keeps in view.
 var followed: Receiver? = none
@@ -49,8 +54,12 @@ fn with_load(take layout: Plan, carried: Load?) -> Plan {
 
 pub fn deselect() { @selected = none }
 
+fn end_move() { (@load, @grip) = (none, none) }
+
+// Interrupts a move, and any click or pinch too.
 pub fn let_go() {
-  (@load, @grip, @on_chart) = (none, none, gestures.Pointers.new())
+  end_move()
+  (@on_chart, @began_on_bare_chart) = (gestures.Pointers.new(), false)
 }
 
 // A pointer that's lifted over another window may never be reported.
@@ -63,7 +72,7 @@ task let_go_on_leaving {
 
 fn put_down(carried: Load) {
   Load { receiver, place } = carried
-  let_go()
+  end_move()
   refusal = planner.moor(receiver, place) else return
   toasts.show(
     words.refusal(receiver, refusal, planner.layout.mooring(receiver) is none),
@@ -72,7 +81,7 @@ fn put_down(carried: Load) {
 }
 
 pub fn bring_aboard(receiver: Receiver) {
-  let_go()
+  end_move()
   planner.bring_aboard(receiver)
   @selected = none
   Window.focus("receiver-{receiver}")
@@ -96,9 +105,9 @@ fn square_under(point: Point) -> Square? {
 }
 
 pub fn grab(receiver: Receiver, event: PointerEvent) {
-  // A pinch's second finger is left to the chart. Any other press is kept from panning it.
+  // A pinch's second finger is left to the chart. A mouse or a pen is kept from panning it.
   if event.touch and @on_chart.count() > 0 { return }
-  event.stop_propagation()
+  if not event.touch { event.stop_propagation() }
 
   if event.button != 0 or (@grip is some(grip) and grip.pointer != event.id) { return }
   offset = Point { x: event.width / 2.0 - event.x, y: event.height / 2.0 - event.y }
@@ -121,34 +130,51 @@ pub fn drag(event: PointerEvent) {
 }
 
 pub fn release(event: PointerEvent) {
+  release_chart(event)
   Grip { receiver, pointer, taken_from, .. } = @grip else return
   if pointer != event.id { return }
-  carried = @load else return let_go()
+  carried = @load else return end_move()
   if carried.place is not none or not is_over("#deck", @dragged_to) { return put_down(carried) }
 
   // A drag that begins and ends on the deck is a change of mind, or a click that slipped.
-  if taken_from is none { let_go() } else { bring_aboard(receiver) }
+  if taken_from is none { end_move() } else { bring_aboard(receiver) }
 }
 
-// The chart hears a press and its frame hears the rest, so they're measured from a common corner.
+// Different elements hear a press, a move and a lift, so they're measured from a common corner.
 fn from_window(event: PointerEvent) -> PointerEvent {
   PointerEvent { ..event, x: event.client_x, y: event.client_y }
 }
 
-// A click on the chart moors the selected receiver, if that's still aboard. A press that pans or
-// pinches the chart isn't a click.
 pub fn press_chart(event: PointerEvent) {
   if event.button != 0 { return }
+  if @on_chart.count() == 0 { @began_on_bare_chart = @grip is none }
+  if @began_on_bare_chart { return }
 
-  // A finger that has only just landed on a mooring was the start of a pinch.
-  if @load is none and @grip is some(grip) and grip.taken_from is not none { @grip = none }
-  @on_chart.press(from_window(event))
+  // Any other press skips Zoomable on its way up to the board.
+  event.stop_propagation()
+  press_board(event)
 }
 
-pub fn move_over_chart(event: PointerEvent) { _ = @on_chart.move(from_window(event)) }
+// The board is the chart and the buttons that lie over it, where a pinch's finger may also land.
+pub fn press_board(event: PointerEvent) {
+  if not event.touch and not @began_on_bare_chart { return }
+  @on_chart.press(from_window(event))
 
-pub fn release_chart(event: PointerEvent) {
-  is_click = @on_chart.lift(from_window(event))
+  // A finger that has only just landed on a mooring was the start of a pinch.
+  if @on_chart.count() > 1 and @load is none and @grips_a_mooring { @grip = none }
+}
+
+// Returns a pan or a pinch that Zoomable doesn't know of, in the window's pixels.
+pub fn move_over_chart(event: PointerEvent) -> gestures.Motion? {
+  motion = @on_chart.move(from_window(event))
+  if @began_on_bare_chart or @grips_a_mooring { none } else { motion }
+}
+
+// A click on the chart moors the selected receiver, if that's still aboard. A press that pans or
+// pinches the chart isn't a click.
+fn release_chart(event: PointerEvent) {
+  is_click = @on_chart.lift(from_window(event)) and @began_on_bare_chart
+  if @on_chart.count() == 0 { @began_on_bare_chart = false }
   if not is_click or @grip is not none { return }
   if @selected is some(receiver) and planner.layout.mooring(receiver) is none {
     put_down(Load { receiver, place: square_under(in_window(event)) })

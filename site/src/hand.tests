@@ -1,7 +1,7 @@
 import test_tabs { BrowserTab, css }
 import ./page_helpers {
-  carry, drawn_at, drop_at, open_planner, pixels_to, point_at_square, set_weather, shown_plan,
-  verdict,
+  carry, drawn_at, drop_at, land, open_on_phone, open_planner, pixels_to, point_at_square,
+  set_weather, shown_plan, slide, spot_of, spot_of_square, verdict,
 }
 
 with test_tabs
@@ -65,15 +65,14 @@ test "the verdict follows a drag, and an interrupted one leaves nothing behind" 
 }
 
 test "a second finger doesn't take over a drag" {
-  tab = open_planner()
-  (left, top) = pixels_to(tab, 216, 49)
-  tab.finger_down("Mooring 1", 10.0, 10.0)
-  tab.finger_down("Mooring 2", 10.0, 10.0, finger: 2)
-  tab.finger_move(css("#chart"), left + 90.0, top, finger: 2)
-  tab.finger_up(finger: 2)
-  tab.finger_move(css("#chart"), left, top)
-  tab.finger_up()
-  expect drawn_at(tab, 1) == (216, 49) and drawn_at(tab, 2) == (222, 102)
+  tab = open_on_phone()
+  land(tab, 1, spot_of(tab, "Mooring 2"))
+  slide(tab, 1, spot_of_square(tab, 140, 60))
+  other = spot_of(tab, "Mooring 3")
+  land(tab, 2, other)
+  slide(tab, 2, other, east: 40.0)
+  for finger in [2, 1] { tab.finger_up(finger: finger) }
+  expect drawn_at(tab, 2) == (140, 60) and drawn_at(tab, 3) == (206, 125)
 }
 
 test "a mooring lands under the pointer when the chart is zoomed in" {

@@ -1,5 +1,8 @@
 // The chart with everything on it, in a frame that pans and zooms.
+import page
+import extra/gestures { Motion }
 import extra/zoomable { Zoom, Zoomable }
+import extra/zoomable/zoom { Extent }
 import ../hand
 import ../losses
 import ../planner
@@ -8,6 +11,8 @@ import ../rules/grid { Square, columns, rows }
 import ./listening { Glows, Thread }
 import ./receivers { Moorings }
 import ./seabed { Seabed }
+
+const most_zoom = 4.0
 
 // Puts a square as near the frame's middle as it can go while the chart still fills the frame.
 fn centered_on(square: Square, scale: F64) -> Zoom {
@@ -29,16 +34,24 @@ pub view Board() {
     @zoom = centered_on(square, @zoom.scale)
   }
 
-  <div class="board">
+  fn follow(motion: Motion) {
+    frame = page.rect("#frame") else panic("the chart isn't drawn")
+    @zoom.follow(
+      Motion { ..motion, x: motion.x - frame.x, y: motion.y - frame.y },
+      Extent.new(frame.width, frame.width),
+      Extent.new(frame.height, frame.height),
+      most_zoom,
+    )
+  }
+
+  <div class="board" on.pointerdown={hand.press_board(event)} on.pointercancel={hand.let_go()}>
     <Zoomable
       label="Chart"
       id="frame"
       class="frame"
-      most={4.0}
+      most={most_zoom}
       zoom={edit @zoom}
-      on.pointermove={hand.move_over_chart(event)}
-      on.pointerup={hand.release_chart(event)}
-      on.pointercancel={hand.let_go()}
+      on.pointermove={if hand.move_over_chart(event) is some(motion) { follow(motion) }}
     >
       <div id="chart" on.pointerdown={hand.press_chart(event)}>
         <Seabed/>

@@ -186,9 +186,11 @@ test "wherever two fingers land, the chart zooms as they spread, and the plan is
   for (lifted, left) in [(1, 2), (2, 1)] {
     tab.tap("Receiver 7")
     (one, other) = (spot_on(tab, first, 1), spot_on(tab, second, 2))
+    carried_out_to = one.toward(other, 0.5).toward(spot_of(tab, "Mooring 1"), 2.0)
     land(tab, 1, one)
     land(tab, 2, other)
     spread(tab, one, other)
+    expect spot_of(tab, "Mooring 1").distance_to(carried_out_to) < 1.0
     tab.finger_up(finger: lifted)
 
     // The finger that's left behind doesn't begin a drag either.
