@@ -246,3 +246,32 @@ test "what a drag does depends on its two ends, and not on the way between them"
   tab.pointer_up()
   expect shown_plan(tab) == if source == :empty_slot { before } else { others }
 }
+
+fn shown_as_selected(tab: BrowserTab) -> List<Text> { tab.texts(css(".rack .selected")) }
+
+test "a tap that slips by 9 px only selects, but a drag can end 5 px from its start" {
+  tab = open_on_phone()
+  start = spot_of(tab, "Mooring 2")
+  land(tab, 1, start)
+  slide(tab, 1, start, north: 9.0)
+  tab.finger_up()
+  expect drawn_at(tab, 2) == (222, 102)
+  expect shown_as_selected(tab) == ["2"] and tab.is_disabled("Undo")
+
+  land(tab, 1, start)
+  for north in [20.0, 5.0] { slide(tab, 1, start, north: north) }
+  tab.finger_up()
+  expect drawn_at(tab, 2) == (222, 98)
+}
+
+test "a mouse begins a drag at 4 px" {
+  set_time_limit(120s)
+  (north, row) = each((3.0, 102), (4.0, 101), (6.0, 100))
+  tab = open_planner()
+  start = spot_of(tab, "Mooring 2")
+  tab.point_at(css("main"), start.x, start.y)
+  tab.pointer_down()
+  tab.point_at(css("main"), start.x, start.y - north)
+  tab.pointer_up()
+  expect drawn_at(tab, 2) == (222, row)
+}
