@@ -3,6 +3,7 @@ import ./page_helpers {
   carry, drawn_at, drop_at, land, open_on_phone, open_planner, pixels_to, point_at_square,
   set_weather, shown_plan, slide, spot_of, spot_of_square, verdict,
 }
+import ./point { Point }
 
 with test_tabs
 
@@ -274,4 +275,49 @@ test "a mouse begins a drag at 4 px" {
   tab.point_at(css("main"), start.x, start.y - north)
   tab.pointer_up()
   expect drawn_at(tab, 2) == (222, row)
+}
+
+// How far a finger strays, east and north, at each turn of a tap. The last goes 45 px in all.
+const slips: List<List<(F64, F64)>> = [
+  [],
+  [(0.0, 2.0)],
+  [(-9.9, 0.0)],
+  [(7.0, -7.0)],
+  [(0.0, 9.0), (0.0, -9.0), (0.0, 9.0)],
+]
+
+test "a finger that stays within 10 px of where it landed on any buoy only selects that" {
+  set_time_limit(120s)
+  source = each(Source.keys, :water, :empty_slot, :rack)
+  tab = open_on_phone()
+  before = shown_plan(tab)
+  for slip in slips {
+    tab.press("escape")
+    if source == :keys { tab.press_in("Receiver 5", "shift+up") }
+
+    // It lands off center, since the 10 px isn't measured from the buoy's middle.
+    middle = spot_of(tab, source.buoy)
+    start = Point { x: middle.x - 3.0, y: middle.y - 3.0 }
+    land(tab, 1, start)
+    for (east, north) in slip { slide(tab, 1, start, east: east, north: north) }
+    expect tab.count(css(".in-air")) == 0 and spot_of(tab, source.buoy) == middle
+    tab.finger_up()
+    expect shown_plan(tab) == before and tab.is_disabled("Undo") and tab.count(css(".toast")) == 0
+    expect shown_as_selected(tab) == ["{source.receiver}"]
+  }
+}
+
+test "a finger that goes just 10 px, in any direction, drags any buoy" {
+  set_time_limit(120s)
+  tab = open_on_phone()
+  for source in Source.all {
+    for (east, north) in [(0.0, 10.0), (-10.0, 0.0), (6.0, -8.0)] {
+      if source == :keys { tab.press_in("Receiver 5", "shift+down") }
+      start = spot_of(tab, source.buoy)
+      land(tab, 1, start)
+      slide(tab, 1, start, east: east, north: north)
+      expect spot_of(tab, css(".in-air, .carried .buoy")).distance_to(start) > 9.0
+      tab.cancel_touch()
+    }
+  }
 }
