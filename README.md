@@ -20,6 +20,8 @@ in Stet. Stet's pages are experimental, and this one has been tried only in Chro
   with the water that it hears, and any unheard route is a bright thread. With the keyboard, Tab to
   a receiver, move it with the arrows, and moor it with Enter. It goes back if the focus leaves it
   first.
+- **Tap** a buoy to select it. A finger begins a drag only once it has been 10 px from where it
+  landed, and a mouse or a pen at 4 px. A drag can then end as near its start as you like.
 - **Zoom and pan** with the buttons, a drag or a pinch. A zoomed chart follows the keys. Two fingers
   on the chart are a pinch wherever they land, unless the first has begun to drag a mooring. Then
   the second does nothing until that's put down.
@@ -109,7 +111,8 @@ step of the smoothing is checked too, and is skipped if it would leave unheard w
   by about one.
 - That the shipping lane in the rules is the one that's drawn, and which passage the verdict names.
 - Dragging, touch, the keys, interrupted moves, clearing the chart, undo and a second tab.
-- That the chart fills its frame and follows the keys, and that a pan or a pinch moves no mooring.
+- That the chart fills its frame and follows the keys, and that no pan, pinch or tap on a buoy
+  changes the plan.
 - The browser's storage, a save that can't be read, and the notices about damage. No test kills the
   browser, which has been tried only by hand.
 - The text of the positions: the table, the copy and the GPX file. A whole file is compared line by

@@ -9,8 +9,9 @@ import ./rules/grid { Square, columns, rows, square_at }
 import ./rules/plan { Plan, Receiver }
 import ./words
 
-// A press that moves fewer pixels than this is a click.
-const drag_threshold = 4.0
+// A press is a click or a tap until it has been this many pixels from where it began.
+const mouse_drag_threshold = 4.0
+const finger_drag_threshold = 10.0
 
 // An arrow key moves a receiver by one square, or by this many with Shift.
 const long_step = 10
@@ -21,7 +22,14 @@ pub data Load { receiver: Receiver, place: Square? }
 // A pointer that's down on a receiver. `start` is in the window's pixels, and `offset` is from the
 // pointer to the receiver's middle, which keeps it from jumping when it's taken by its edge.
 // `taken_from` is where on the chart its buoy was, or none if it was in the rack.
-data Grip { receiver: Receiver, pointer: Int, start: Point, offset: Point, taken_from: Square? }
+data Grip {
+  receiver: Receiver,
+  pointer: Int,
+  start: Point,
+  offset: Point,
+  taken_from: Square?,
+  is_dragging: Bool,
+}
 
 pub var selected: Receiver? = none
 pub var load: Load? = none
@@ -113,26 +121,30 @@ pub fn grab(receiver: Receiver, event: PointerEvent) {
   offset = Point { x: event.width / 2.0 - event.x, y: event.height / 2.0 - event.y }
   start = in_window(event)
   taken_from = if is_over("#deck", start) { none } else { shown_at(receiver) }
-  @grip = Grip { receiver, pointer: event.id, start, offset, taken_from }
   (@selected, @followed) = (receiver, none)
   if @load?.receiver != receiver { @load = none }
+
+  // A mouse takes over from the keys at once, but a finger may only be tapping.
+  is_dragging = @load is not none and not event.touch
+  @grip = Grip { receiver, pointer: event.id, start, offset, taken_from, is_dragging }
 }
 
 pub fn drag(event: PointerEvent) {
-  Grip { receiver, pointer, start, offset, .. } = @grip else return
-  if pointer != event.id
-      or (@load is none and start.distance_to(in_window(event)) < drag_threshold) {
-    return
-  }
+  held = @grip else return
+  if held.pointer != event.id { return }
+  threshold = if event.touch { finger_drag_threshold } else { mouse_drag_threshold }
+  if not held.is_dragging and held.start.distance_to(in_window(event)) < threshold { return }
 
-  @dragged_to = Point { x: event.client_x + offset.x, y: event.client_y + offset.y }
-  @load = Load { receiver, place: square_under(@dragged_to) }
+  @dragged_to = Point { x: event.client_x + held.offset.x, y: event.client_y + held.offset.y }
+  @load = Load { receiver: held.receiver, place: square_under(@dragged_to) }
+  @grip = Grip { ..held, is_dragging: true }
 }
 
 pub fn release(event: PointerEvent) {
   release_chart(event)
-  Grip { receiver, pointer, taken_from, .. } = @grip else return
+  Grip { receiver, pointer, taken_from, is_dragging, .. } = @grip else return
   if pointer != event.id { return }
+  if not is_dragging { return end_move() }
   carried = @load else return end_move()
   if carried.place is not none or not is_over("#deck", @dragged_to) { return put_down(carried) }
 
@@ -160,8 +172,8 @@ pub fn press_board(event: PointerEvent) {
   if not event.touch and not @began_on_bare_chart { return }
   @on_chart.press(from_window(event))
 
-  // A finger that has only just landed on a mooring was the start of a pinch.
-  if @on_chart.count() > 1 and @load is none and @grips_a_mooring { @grip = none }
+  // A finger that hasn't begun to drag its mooring was the start of a pinch.
+  if @on_chart.count() > 1 and @grips_a_mooring and @grip?.is_dragging == false { @grip = none }
 }
 
 // Returns a pan or a pinch that Zoomable doesn't know of, in the window's pixels.
