@@ -42,6 +42,31 @@ test "a mooring that's dropped in a bad place goes back, with the reason" {
   }
 }
 
+test "a mooring needs half a meter at low water, whatever the tide" {
+  set_time_limit(120s)
+  tab = open_planner()
+  tab.type("Tide", "400")
+
+  // This square has 49 cm, and the one to its west has 50.
+  carry(tab, "Receiver 5", 124, 158)
+  expect tab.texts(css(".sounder.refused")) == ["Too shallow"]
+  tab.pointer_up()
+  reason = "There's less than 0.5 m there at low water."
+  expect tab.is_visible("{reason} Receiver 5 is back on the boat.") and tab.is_disabled("Undo")
+  drop_at(tab, "Receiver 5", 123, 158)
+  expect tab.texts(css(".selection p")) == ["Mooring 5 0.5 m deep"]
+
+  // The first of these is too close to 5 as well.
+  for (x, y, why) in [(124, 158, reason), (272, 61, "That ground dries at low water.")] {
+    drop_at(tab, "Mooring 1", x, y)
+    expect tab.is_visible("{why} Receiver 1 is back where it was.")
+    expect drawn_at(tab, 1) == (214, 59)
+  }
+
+  tab.click("Positions")
+  expect tab.texts(css("tbody td")).last() == "0.5 m"
+}
+
 test "a receiver that misses the chart goes back on the boat" {
   tab = open_planner()
   tab.drag("Receiver 9", css("h1"))
