@@ -1,5 +1,6 @@
 // Where each of the fourteen receivers is moored.
 import ./chart { Chart, Obstacle }
+import ./conditions { Tide }
 import ./grid { Square, square_meters }
 
 pub const receiver_count = 14
@@ -53,12 +54,15 @@ pub fn Plan.moored(self) -> List<Mooring> {
   moored
 }
 
-// No mooring is left dry by any tide, or lies in the way of a ship.
+// It has half a meter of water at every tide, and is out of the way of ships. The figure is written
+// out, so that a slip in the code's isn't shared.
+pub spec fn is_good_ground(chart: Chart, square: Square) -> Bool {
+  not chart.is_lane.at(square) and every tide: Tide { chart.depth(square, tide) >= 50 }
+}
+
 pub spec fn Plan.is_safe(self, chart: Chart) -> Bool {
   every receiver: Receiver {
-    if @mooring(receiver) is some(square) {
-      chart.is_wet(square, 0) and not chart.is_lane.at(square)
-    }
+    if @mooring(receiver) is some(square) { is_good_ground(chart, square) }
   }
 }
 
@@ -150,7 +154,7 @@ pub fn Plan.of(chart: Chart, wanted: [Mooring]) -> Plan {
 // A mooring is on good ground, nothing else in the list fouls it, and its receiver isn't wanted in
 // another place.
 pub spec fn fits(chart: Chart, wanted: [Mooring], it: Mooring) -> Bool {
-  chart.is_wet(it.square, 0) and not chart.is_lane.at(it.square) and every other in wanted {
+  is_good_ground(chart, it.square) and every other in wanted {
     if other.receiver == it.receiver {
       other == it
     } else {
