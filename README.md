@@ -9,11 +9,6 @@ in Stet. Stet's pages are experimental, and this one has been tried only in Chro
     stet test           # runs the tests, some of them in Chromium
     stet release        # writes the site to site/dist
 
-## Questions for the owner
-
-- **Should a mooring need some depth?** Any ground that never dries will do. So the example's
-  mooring 4 is in 4 cm at low water, hears at full range, and is listed for the boat as 0.0 m.
-
 ## Using it
 
 - **Drag** a receiver from the boat onto the water, or click it and then click the chart. It glows
@@ -58,7 +53,8 @@ The chart is 8 km by 5.5 km, in squares of 25 m. The river is its west edge and 
 - A fish needs half a meter of water. It can pass through a gap of one square, but not between two
   squares that meet at a corner.
 - A mooring is refused on land, on ground that dries at the lowest tide (even while that's covered),
-  in the shipping lane, and off the chart. It's also refused less than 100 m from another.
+  in the shipping lane, and off the chart. Anywhere else, it's refused as too shallow in less than
+  0.5 m at the lowest tide, whatever tide is chosen, or else if it's less than 100 m from another.
 
 ## What's proved
 
@@ -76,7 +72,8 @@ These hold in that model for any chart, plan, weather and tide.
 - **Shrinking the range never improves coverage.** A shorter range hears no square that a longer one
   doesn't, and worse weather never closes an open gate (sound.stet, gate.stet).
 - **In every plan, the moorings are at least 100 m apart.** No move, and no list of saved positions,
-  can put one on drying ground or in the lane (plan.stet, chart.stet, saving.stet).
+  can put one in less than 0.5 m at any tide, or in the lane (plan.stet, chart.stet, saving.stet).
+  The page rebuilds its plan from such a list after every change, so that covers an undo too.
 - **A refused move changes nothing, and its reason is true.** A move is refused only for the reasons
   above. When the page moors a receiver in a new place or brings it aboard, it asks to save a
   list, and the plan that's rebuilt from that differs in just that receiver (plan.stet,

@@ -1,6 +1,6 @@
-import test_tabs { css, open_tab }
+import test_tabs { css, open_tab, wait }
 import ./drawing/paths { covers }
-import ./page_helpers { drawn_thread, glows_at, path_of, set_weather, verdict }
+import ./page_helpers { drawn_thread, glows_at, open_with, path_of, set_weather, verdict }
 import ./point { Point }
 
 with test_tabs
@@ -47,6 +47,15 @@ test "on a first visit, the thread runs from river to sea through the gap off Be
   ]
 }
 
+test "the example has no notice, is open in every condition, and has mooring 4 in a meter" {
+  set_time_limit(120s)
+  tab = open_tab("/")
+  wait(1s)
+  expect tab.count(css(".damage")) == 0 and tab.is_visible("Open in all 27 conditions.")
+  tab.click("Positions")
+  expect tab.texts(css("tbody td"))[12..] == ["R04", "48°01.170' N", "012°14.744' W", "1.0 m"]
+}
+
 test "rough weather shrinks the glows from 500 m to 300 m" {
   tab = open_tab("/")
   expect glows_at(tab, 2, 222 + 19, 102) and not glows_at(tab, 2, 222 + 20, 102)
@@ -56,13 +65,13 @@ test "rough weather shrinks the glows from 500 m to 300 m" {
   expect tab.has_text(css(".verdict p"), "In rough weather with 0.5 m of tide")
 }
 
-test "the Scutes cast a shadow in receiver 4's glow" {
-  tab = open_tab("/")
+test "the Scutes cast a shadow in a receiver's glow" {
+  tab = open_with([(266, 61)])
   tab.type("Tide", "400")
 
   // Both squares are under water, and are the same distance away.
-  expect not covers(path_of(tab, "path.dry"), 287, 60)
-  expect glows_at(tab, 4, 255, 60) and not glows_at(tab, 4, 287, 60)
+  expect not covers(path_of(tab, "path.dry"), 285, 60)
+  expect glows_at(tab, 1, 247, 60) and not glows_at(tab, 1, 285, 60)
 }
 
 test "the help gives the model's figures, and closes" {
@@ -70,6 +79,7 @@ test "the help gives the model's figures, and closes" {
   tab.click("How it works")
   expect tab.has_text(css("dialog"), "500 m in calm weather and 300 m in rough")
   expect tab.has_text(css("dialog"), "It needs 0.5 m of water")
+  expect tab.has_text(css("dialog"), "They need at least 0.5 m of water at the lowest tide")
   expect tab.has_text(css("dialog"), "closed at every step can still have a gap between two")
   tab.press("escape")
   expect tab.count(css("dialog")) == 0

@@ -73,7 +73,7 @@ test "the thread dodges a receiver that's being carried while another is lost" {
 test "during a drag, the thread is for the plan that letting go would leave" {
   set_time_limit(120s)
   tab = open_planner()
-  others: List<(Int, Int)> = [(214, 59), (206, 125), (271, 61)]
+  others: List<(Int, Int)> = [(214, 59), (206, 125), (260, 61)]
   at_rest = drawn_thread(tab)
 
   // Taking 2 away opens the main channel, and it's then held in the fish's way.
@@ -91,9 +91,9 @@ test "during a drag, the thread is for the plan that letting go would leave" {
 
 test "a glow covers what its receiver hears, to within a square of the edge" {
   set_time_limit(120s)
-  tab = open_with([(271, 61)])
+  tab = open_with([(266, 61)])
   set_weather(tab, "Choppy")
-  (glow, mooring) = (path_of(tab, ".glow"), Square { x: 271, y: 61 })
+  (glow, mooring) = (path_of(tab, ".glow"), Square { x: 266, y: 61 })
   heard = Set.of(earshot(sturry(), 50, 400, mooring))
   for square in squares_around(mooring, 19) {
     is_lit = covers(glow, square.x, square.y)

@@ -12,7 +12,7 @@ const example: List<SavedMooring> = [
   SavedMooring { receiver: 1, x: 214, y: 59 },
   SavedMooring { receiver: 2, x: 222, y: 102 },
   SavedMooring { receiver: 3, x: 206, y: 125 },
-  SavedMooring { receiver: 4, x: 271, y: 61 },
+  SavedMooring { receiver: 4, x: 260, y: 61 },
 ]
 
 pub live chart = estuary.sturry()

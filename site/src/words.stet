@@ -1,5 +1,6 @@
 // How the page puts things.
 import ./point { Point }
+import ./rules/chart { mooring_depth }
 import ./rules/plan { Receiver, Refusal, least_spacing }
 
 pub fn meters(centimeters: Int) -> Text { "{centimeters / 100}.{centimeters % 100 / 10} m" }
@@ -36,6 +37,7 @@ pub fn obstacle(reason: Refusal) -> Text {
     :on(:land) => "Land"
     :on(:drying_ground) => "Drying ground"
     :on(:shipping_lane) => "Shipping lane"
+    :on(:shallows) => "Too shallow"
     :too_close_to(other) => "Too close to {other}"
   }
 }
@@ -46,6 +48,7 @@ pub fn refusal(receiver: Receiver, reason: Refusal, is_aboard: Bool) -> Text {
     :on(:land) => "That's dry land."
     :on(:drying_ground) => "That ground dries at low water."
     :on(:shipping_lane) => "Moorings aren't allowed in the shipping lane."
+    :on(:shallows) => "There's less than {meters(mooring_depth)} there at low water."
     :too_close_to(other) => "It would foul mooring {other}, less than {least_spacing} m away."
   }
 

@@ -2,7 +2,7 @@
 import widgets/dialog
 import widgets/shortcuts
 import ../commands
-import ../rules/chart { swimming_depth }
+import ../rules/chart { mooring_depth, swimming_depth }
 import ../rules/conditions { Weather }
 import ../rules/grid { square_meters }
 import ../rules/plan { least_spacing }
@@ -30,9 +30,11 @@ pub view Help(on.close) {
     </p>
     <p>
       <strong>"The moorings. "</strong>
-      "They need ground that never dries, outside the shipping lane and {least_spacing} m apart. "
+      "They need at least {words.meters(mooring_depth)} of water at the lowest tide, whatever tide "
+      "is chosen. They have to be outside the shipping lane, and {least_spacing} m apart. "
       "Drag them, or Tab to one and use the arrow keys, with Shift for long steps. Enter moors it, "
-      "and Delete brings it aboard."
+      "and Delete brings it aboard. A tap only selects one, and two fingers zoom the chart, even "
+      "if they land on buoys."
     </p>
     <shortcuts.Sheet commands={commands.all}/>
     <footer><button class="primary" on.click={on.close()}>"Close"</button></footer>
