@@ -94,10 +94,12 @@ pub fn drawn_at(tab: BrowserTab, receiver: Int) -> (Int, Int) {
 }
 
 // Opens the page with receivers 1, 2 and so on already moored at these squares.
-pub fn open_with(places: [(Int, Int)]) -> BrowserTab {
-  var saved = List<Text>()
-  for i, (x, y) in places { saved.push("\{\"receiver\":{i + 1},\"x\":{x},\"y\":{y}}") }
-  open_on("[{saved.join(",")}]")
+pub fn open_with(places: [(Int, Int)]) -> BrowserTab { open_on(save_of(numbered(places))) }
+
+// The text of a save, from each entry's receiver and square.
+pub fn save_of(entries: [(Int, Int, Int)]) -> Text {
+  saved = entries.map(((receiver, x, y)) => "\{\"receiver\":{receiver},\"x\":{x},\"y\":{y}}")
+  "[{saved.join(",")}]"
 }
 
 // Opens the page with this text as its saved plan.

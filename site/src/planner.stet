@@ -35,12 +35,21 @@ live saved_entries = @saved.found else @stand_in
 // The plan that's shown is rebuilt from what's saved, so the claims below are about that.
 pub live layout = saving.restore(@chart, @saved_entries)
 
-pub type Damage = unreadable | partial(left_out: Int)
+// `damaged` counts the entries that were left out, apart from one for each receiver in
+// `too_shallow`.
+pub type Damage = unreadable | partial(too_shallow: List<Receiver>, damaged: Int)
 
 // What's wrong with the save, if anything. The next change replaces it.
 pub live damage: Damage? = {
   left_out = @saved_entries.size - @layout.moored().size
-  if @is_unreadable { :unreadable } else if left_out > 0 { :partial(left_out) } else { none }
+  too_shallow = saving.too_shallow(@chart, @saved_entries, @layout)
+  if @is_unreadable {
+    :unreadable
+  } else if left_out > 0 {
+    :partial(too_shallow, left_out - too_shallow.size)
+  } else {
+    none
+  }
 }
 
 pub live can_undo = @history.can_undo()

@@ -1,5 +1,7 @@
-import test_tabs { BrowserTab, css, open_tab }
-import ./page_helpers { double_gate, moorings, numbered, open_on, open_with, shown_plan, verdict }
+import test_tabs { BrowserTab, TabStorageArea, css, open_tab }
+import ./page_helpers {
+  double_gate, moorings, numbered, open_on, open_with, save_of, shown_plan, verdict,
+}
 
 with test_tabs
 
@@ -161,4 +163,61 @@ test "an earlier version's damaged save gets a notice too, and its text is left 
   tab.press("enter")
   expect moorings(tab) == ["6"] and notices(tab).is_empty()
   expect tab.stored(:local, "moorings") == text
+}
+
+const in_deep_water: List<(Int, Int, Int)> = [(1, 214, 59), (2, 222, 102), (3, 206, 125)]
+
+// These have 4 cm and 1 cm at low water.
+const in_shallows: List<(Int, Int, Int)> = [(4, 271, 61), (9, 207, 32)]
+
+const shallows_notice =
+  "Receivers 4 and 9 are back on the boat, because their water was too shallow."
+
+test "moorings that were saved in the shallows open on the boat, and are named until a change" {
+  set_time_limit(120s)
+  area = each(TabStorageArea.unsent, :local)
+  text = save_of(in_deep_water + in_shallows)
+  tab = open_on(text, area: area)
+  expect shown_plan(tab) == in_deep_water and notices(tab) == [shallows_notice]
+  tab.click("Positions")
+  expect tab.texts(css("tbody td:first-child")) == ["R01", "R02", "R03"]
+
+  tab.reload()
+  expect notices(tab) == [shallows_notice] and tab.is_disabled("Undo")
+  for it in [TabStorageArea.unsent, :local] {
+    expect tab.stored(it, "moorings") == if it == area { some(text) } else { none }
+  }
+
+  tab.press_in("Mooring 3", "delete")
+  expect notices(tab).is_empty()
+  tab.click("Undo")
+  expect shown_plan(tab) == in_deep_water and notices(tab).is_empty()
+  expect tab.stored(:unsent, "moorings") == save_of(in_deep_water)
+}
+
+test "a save that's damaged as well as too shallow is said to be both" {
+  tab = open_on(save_of(in_deep_water + in_shallows + [(6, 222, 90)]))
+  expect shown_plan(tab) == in_deep_water
+  expect notices(tab)
+    == ["{shallows_notice} The saved plan was damaged, and 1 mooring couldn't be put back."]
+}
+
+test "the notice names one shallow receiver, or several in order" {
+  set_time_limit(120s)
+  tab = open_on(save_of([(14, 124, 158), (5, 123, 158)]))
+  expect moorings(tab) == ["5"]
+  expect notices(tab) == ["Receiver 14 is back on the boat, because its water was too shallow."]
+
+  tab.store(:unsent, "moorings", save_of(in_shallows + [(1, 124, 158)]))
+  expect notices(tab)
+    == ["Receivers 1, 4 and 9 are back on the boat, because their water was too shallow."]
+}
+
+test "a shallow entry is damage if it's a receiver's second, or there's no such receiver" {
+  set_time_limit(120s)
+  extra = each((2, 124, 158), (4, 124, 158), (15, 124, 158))
+  tab = open_on(save_of(in_deep_water + in_shallows + [extra]))
+  expect moorings(tab) == ["1", "2", "3"]
+  expect notices(tab)
+    == ["{shallows_notice} The saved plan was damaged, and 1 mooring couldn't be put back."]
 }

@@ -55,3 +55,23 @@ pub fn refusal(receiver: Receiver, reason: Refusal, is_aboard: Bool) -> Text {
   back = if is_aboard { "on the boat" } else { "where it was" }
   "{why} Receiver {receiver} is back {back}."
 }
+
+// Says which moorings of a saved plan aren't on the chart.
+pub fn left_out(too_shallow: [Receiver], damaged: Int) -> Text {
+  var sentences = List<Text>()
+  if too_shallow.last() is some(last) {
+    others = too_shallow[..too_shallow.size - 1].map(it => "{it}").join(", ")
+    sentences.push(if others.is_empty() {
+      "Receiver {last} is back on the boat, because its water was too shallow."
+    } else {
+      "Receivers {others} and {last} are back on the boat, because their water was too shallow."
+    })
+  }
+
+  if damaged > 0 {
+    moorings = damaged.with_noun("mooring", "moorings")
+    sentences.push("The saved plan was damaged, and {moorings} couldn't be put back.")
+  }
+
+  sentences.join(" ")
+}

@@ -2,8 +2,8 @@
 // here.
 import json { Json }
 import ./chart { Chart }
-import ./grid { square_at }
-import ./plan { Mooring, Plan, Receiver, fits }
+import ./grid { Square, square_at }
+import ./plan { Mooring, Plan, Receiver, fits, receiver_count }
 
 // These have no ranges, since one number that's out of range would make the whole save unreadable.
 pub data SavedMooring { receiver: Int, x: Int, y: Int }
@@ -29,6 +29,29 @@ pub fn restore(chart: Chart, entries: [SavedMooring]) -> Plan {
   }
 
   Plan.of(chart, entries.filter_map(mooring_in))
+}
+
+// The receivers, in order, that are aboard in a restored plan though they were saved in the
+// shallows. Earlier versions allowed that.
+pub fn too_shallow(chart: Chart, entries: [SavedMooring], layout: Plan) -> List<Receiver> {
+  claim every receiver: Receiver {
+    result.has(receiver) == (layout.mooring(receiver) is none and any square: Square {
+      entries.has(entry_of(Mooring { receiver, square })) and chart.obstacle(square) == :shallows
+    })
+  }
+
+  claim every i in 1..result.size { result[i - 1] < result[i] }
+
+  wanted = entries.filter_map(mooring_in)
+  var found = List<Receiver>()
+  for receiver in 1..receiver_count + 1 {
+    if layout.mooring(receiver) is none
+        and wanted.any(it => it.receiver == receiver and chart.obstacle(it.square) == :shallows) {
+      found.push(receiver)
+    }
+  }
+
+  found
 }
 
 fn entry_of(mooring: Mooring) -> SavedMooring {

@@ -8,6 +8,7 @@ import ../losses
 import ../planner
 import ../point { middle_of }
 import ../rules/grid { Square, columns, rows }
+import ../words
 import ./listening { Glows, Thread }
 import ./receivers { Moorings }
 import ./seabed { Seabed }
@@ -74,9 +75,7 @@ pub view DamageNotice() {
     <p class="damage alert warning" role="alert">
       match damage {
         :unreadable => "The saved plan couldn't be read. Your next change will replace it."
-        :partial(
-          left_out
-        ) => "The saved plan was damaged, and {left_out.with_noun("mooring", "moorings")} couldn't be put back."
+        :partial(too_shallow, damaged) => "{words.left_out(too_shallow, damaged)}"
       }
     </p>
   }
