@@ -206,6 +206,22 @@ test "wherever two fingers land, the chart zooms as they spread, and the plan is
   expect drawn_at(tab, 2) == (100, 140)
 }
 
+test "it's still a pinch if the first finger has slid 9 px, or the keys are carrying its buoy" {
+  set_time_limit(120s)
+  is_carried = each(false, true)
+  tab = open_on_phone()
+  if is_carried { tab.press_in("Mooring 2", "up") }
+  (one, other) = (spot_of(tab, "Mooring 2"), spot_of(tab, "Mooring 3"))
+  land(tab, 1, one)
+  slide(tab, 1, one, east: 9.0)
+  land(tab, 2, other)
+
+  // extra/gestures measures a pinch from where the fingers landed, so the slide is part of it.
+  spread(tab, one, other)
+  for finger in [1, 2] { tab.finger_up(finger: finger) }
+  expect (scale_of(tab) - 2.0).abs() < 0.05 and tab.is_disabled("Undo")
+}
+
 fn drag_mooring_2(tab: BrowserTab) {
   land(tab, 1, spot_of(tab, "Mooring 2"))
   slide(tab, 1, spot_of_square(tab, 100, 140))
