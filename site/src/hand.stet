@@ -145,7 +145,7 @@ pub fn release(event: PointerEvent) {
   Grip { receiver, pointer, taken_from, is_dragging, .. } = @grip else return
   if pointer != event.id { return }
   if not is_dragging { return end_move() }
-  carried = @load else return end_move()
+  carried = @load else panic("a drag has a load")
   if carried.place is not none or not is_over("#deck", @dragged_to) { return put_down(carried) }
 
   // A drag that begins and ends on the deck is a change of mind, or a click that slipped.

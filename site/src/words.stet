@@ -61,11 +61,13 @@ pub fn left_out(too_shallow: [Receiver], damaged: Int) -> Text {
   var sentences = List<Text>()
   if too_shallow.last() is some(last) {
     others = too_shallow[..too_shallow.size - 1].map(it => "{it}").join(", ")
-    sentences.push(if others.is_empty() {
-      "Receiver {last} is back on the boat, because its water was too shallow."
-    } else {
-      "Receivers {others} and {last} are back on the boat, because their water was too shallow."
-    })
+    sentences.push(
+      if others.is_empty() {
+        "Receiver {last} is back on the boat, because its water was too shallow."
+      } else {
+        "Receivers {others} and {last} are back on the boat, because their water was too shallow."
+      }
+    )
   }
 
   if damaged > 0 {

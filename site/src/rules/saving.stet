@@ -35,9 +35,10 @@ pub fn restore(chart: Chart, entries: [SavedMooring]) -> Plan {
 // shallows. Earlier versions allowed that.
 pub fn too_shallow(chart: Chart, entries: [SavedMooring], layout: Plan) -> List<Receiver> {
   claim every receiver: Receiver {
-    result.has(receiver) == (layout.mooring(receiver) is none and any square: Square {
-      entries.has(entry_of(Mooring { receiver, square })) and chart.obstacle(square) == :shallows
-    })
+    result.has(receiver)
+      == (layout.mooring(receiver) is none and any square: Square {
+        entries.has(entry_of(Mooring { receiver, square })) and chart.obstacle(square) == :shallows
+      })
   }
 
   claim every i in 1..result.size { result[i - 1] < result[i] }
