@@ -38,9 +38,9 @@ says so until the next change replaces it:
   empty, and a tab that's already open keeps its plan. At the next change the old text is kept in
   the browser's storage, as "moorings.unread".
 
-An earlier version may have saved a mooring that's now too shallow. The plan opens with that receiver
-on the boat, and the same notice names it, without calling the save damaged. Opening it writes
-nothing. A second entry for one receiver is still damage, even if it's in the shallows.
+An earlier version may have saved a mooring that's now too shallow. The plan opens with that
+receiver on the boat, and the same notice names it, without calling the save damaged. Opening it
+writes nothing. A second entry for one receiver is still damage, even if it's in the shallows.
 
 The save is in Stet's `:unsent` area. Until there's one, the page reads any plan that an earlier
 version left in `:local`, which it never changes. Clearing the site's data brings back the example,
@@ -83,12 +83,13 @@ These hold in that model for any chart, plan, weather and tide.
   list, and the plan that's rebuilt from that differs in just that receiver (plan.stet,
   planner.stet). The claims in planner.stet rest on Stet's experimental model of a page. That the
   list reaches the browser, and that the place is the one under the pointer, are only tested.
-- **A saved plan comes back whole,** through its JSON too. From a damaged list, no mooring is made
-  up, and each entry on good ground comes back unless another is less than 100 m from it or gives
-  its receiver another place (saving.stet). That the browser gives back what was saved is only
+- **A saved plan that's still allowed comes back whole,** through its JSON too. From any other list,
+  no mooring is made up, and each entry that's deep enough and out of the lane comes back, unless
+  another is less than 100 m from it or gives its receiver another place (saving.stet). That the
+  browser gives back what was saved is only tested.
+- **A receiver is listed as too shallow exactly when it was saved in the shallows and is left on the
+  boat** (saving.stet). The notice that's made from that list, and its count of damage, are only
   tested.
-- **The receivers that a save loses as too shallow are exactly those that it has in the shallows and
-  that are left aboard,** each listed once (saving.stet). The notice that names them is only tested.
 - **The boat's list has each mooring once, in order,** with its depth at low water, and a latitude
   and a longitude that are each within a meter of it on a flat chart (positions.stet). The proof
   stops at the numbers, before they're written out.
