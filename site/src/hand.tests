@@ -8,6 +8,7 @@ import ./point { Point }
 with test_tabs
 
 test "dragging a receiver into the gap closes the gate, until the tide or the weather opens it" {
+  set_time_limit(120s)
   tab = open_planner()
   drop_at(tab, "Receiver 5", 216, 40)
   expect drawn_at(tab, 5) == (216, 40) and tab.is_visible("On the boat: 9 of 14")

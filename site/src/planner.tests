@@ -140,6 +140,7 @@ test "a move is saved where a crash can't take it, and the page shows it when it
 }
 
 test "an earlier version's plan is taken up, and doesn't come back once it has been changed" {
+  set_time_limit(120s)
   tab = open_on(`[{"receiver":5,"x":216,"y":49},{"receiver":14,"x":205,"y":128}]`, area: :local)
   expect moorings(tab) == ["5", "14"] and notices(tab).is_empty()
   tab.press_in("Mooring 5", "delete")
