@@ -24,6 +24,7 @@ in Stet. Stet's pages are experimental, and this one has been tried only in Chro
 - **Look for amber buoys.** Losing any one of those would open the gate. Choose one under "If one
   receiver is lost" to see the gap.
 - **Press Positions** to copy out the latitudes and longitudes, or to download them as GPX.
+- **Press Read positions** to enter where the moorings really went, or to reopen a plan (below).
 
 The plan is saved in the browser, where it outlasts a crash, and each change can be undone. The
 weather, the tide and the undo history start afresh at a reload. Fourteen receivers are enough to
@@ -45,6 +46,47 @@ writes nothing. A second entry for one receiver is still damage, even if it's in
 The save is in Stet's `:unsent` area. Until there's one, the page reads any plan that an earlier
 version left in `:local`, which it never changes. Clearing the site's data brings back the example,
 even in a tab that's open.
+
+## Reading positions
+
+Type or paste into the box, or open a file, whose text fills it. Over 1 MB (1,000,000 bytes) is
+refused, and so is a file that isn't UTF-8. A refused file leaves the box as it was. A position goes
+to the square that holds it, and **the verdict is for that square's middle, up to 18 m away.**
+
+**A list** has a name, a latitude and a longitude on each line, separated by tabs, spaces or a comma.
+Further columns are ignored. Blank lines and Copy's heading are skipped, and any other line can't be
+read.
+
+    R01 48°01.431' N 012°15.629' W
+    r5, 48.01140, -12.25851, new battery
+    13 47 59.795 N 12 15.549 W
+
+- An angle is whole degrees and decimal minutes (under 60) with its hemisphere, or else decimal
+  degrees with a hemisphere or a minus. The marks ° and ' or ’ are optional, and so are capitals.
+- Nothing is guessed. So it can't read seconds, a minus with a hemisphere, minutes without one, a
+  longitude that comes first, an empty column between two commas, or an angle that has a comma or a
+  tab in it.
+
+**GPX** is text that begins with `<`. Each waypoint named like `R07` or `r7` is an entry, and the
+others are skipped and counted. Tracks, routes and extensions are ignored. It's refused whole if
+it's cut short or malformed, which includes a waypoint that's out of place or has two names, and a
+DOCTYPE with declarations of its own.
+
+**The preview** follows the text and the current plan, and has a row for each entry. That says how
+far the receiver would move, or that it comes from the boat, or else gives the first of these: it
+can't be read, there's no such receiver, an earlier entry gave that receiver, or a drop there would
+be refused. Spacing is judged only when no entry has one of those problems, and on the plan as it
+would end up. An entry that's too close names the lowest-numbered mooring that it would foul.
+
+Receivers that aren't listed stay, unless "Bring the others aboard" is ticked. With at least one
+entry and no problem, the preview grades the plan that would result, and it can be used. That's one
+change, which is saved and undone like a move. These always hold:
+
+- Whatever Copy or Download GPX writes reads back as exactly that plan, over any other, with the
+  others brought aboard.
+- Reading does just what the preview showed, or nothing. It never uses half a list, or leaves a
+  mooring where a drop would be refused.
+- No line that might be a position is passed over in silence.
 
 ## The model
 
