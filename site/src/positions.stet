@@ -1,7 +1,9 @@
-// Writes a plan out for the boat, in latitude and longitude.
+// Writes a plan out for the boat, in latitude and longitude, and finds the square that holds a
+// position.
 import fields
+import ./reading/angle { WrittenAngle }
 import ./rules/chart { Chart }
-import ./rules/grid { square_meters }
+import ./rules/grid { Square, square_at, square_meters }
 import ./rules/plan { Mooring, Plan, Receiver }
 import ./words
 
@@ -51,6 +53,20 @@ fn angle_to_middle(squares: Int, meters_a_minute: Int) -> Angle {
   (half_meters * minute + meters_a_minute) / (2 * meters_a_minute)
 }
 
+// Returns none for a position that's off the chart. A square holds its north and west edges.
+pub fn square_holding(latitude: WrittenAngle, longitude: WrittenAngle) -> Square? {
+  if latitude.is_negative or not longitude.is_negative { return none }
+  square_at(
+    try squares_from(corner_west, longitude, meters_a_minute_west),
+    try squares_from(corner_north, latitude, meters_a_minute_north),
+  )
+}
+
+fn squares_from(corner: Angle, angle: WrittenAngle, meters_a_minute: u16) -> Int? {
+  meters = corner / minute * meters_a_minute - (try angle.meters_rounded_up(meters_a_minute))
+  meters.floor_div(square_meters)
+}
+
 pub fn Station.name(self) -> Text { "R{@receiver.zero_pad(2)}" }
 pub fn Station.latitude(self) -> Text { "{with_minutes(@north, 2)} N" }
 pub fn Station.longitude(self) -> Text { "{with_minutes(@west, 3)} W" }
@@ -60,11 +76,13 @@ fn with_minutes(angle: Angle, digits: Int) -> Text {
   "{degrees.zero_pad(digits)}°{minutes.zero_pad(2)}.{thousandths.zero_pad(3)}'"
 }
 
+pub const heading = "Receiver\tLatitude\tLongitude\tDepth at low water"
+
 // Tabs let this be pasted into a spreadsheet as well as a message.
 pub fn as_text(list: [Station]) -> Text {
   lines =
     list.map(it => "{it.name()}\t{it.latitude()}\t{it.longitude()}\t{words.meters(it.depth)}\n")
-  "Receiver\tLatitude\tLongitude\tDepth at low water\n" + lines.join("")
+  "{heading}\n" + lines.join("")
 }
 
 // GPX is the file of waypoints that chart plotters read.
