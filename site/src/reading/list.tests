@@ -1,9 +1,6 @@
 import ../rules/grid { Square }
 import ../rules/helpers { chart_of, deep, plan_of }
-
-fn at(receiver: Int, x: Int, y: Int) -> Entry {
-  :position(Receiver.of(receiver), grid.square_at(x, y))
-}
+import ./samples { at }
 
 fn only_entry(line: Str) -> Entry {
   [it] = read(line) else panic("there isn't one entry")
