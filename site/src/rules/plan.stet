@@ -66,7 +66,7 @@ pub spec fn Plan.is_safe(self, chart: Chart) -> Bool {
   }
 }
 
-fn are_too_close(a: Square, b: Square) -> Bool {
+pub fn are_too_close(a: Square, b: Square) -> Bool {
   claim result == would_foul(a, b) and result == would_foul(b, a)
 
   (across, down) = ((a.x - b.x) * square_meters, (a.y - b.y) * square_meters)
