@@ -1,4 +1,4 @@
-// Tries the plan in every weather at every tide. That takes a moment, so it's done a piece at a
+// Tries a plan in every weather at every tide. That takes a moment, so it's done a piece at a
 // time, in between the person's moves.
 import ./hand
 import ./planner
@@ -15,38 +15,44 @@ pub table Grade | label: Str {
   sturdy        | "Closed with any one lost"
 }
 
-// The grades are kept with the plan that they're for, so that an older plan's are never shown.
-var tried_plan = Plan()
-var tried = Map<Conditions, Grade>()
+live current = grading(planner.layout, is_paused: hand.load is not none)
+pub live grades = @current.grades
+pub live summary = @current.summary
 
-pub live grades = if @tried_plan == planner.layout { @tried } else { Map<Conditions, Grade>() }
+pub helper grading(layout: Plan, is_paused: Bool = false) {
+  // The grades are kept with the plan that they're for, so that an older plan's are never shown.
+  var tried_plan = Plan()
+  var tried = Map<Conditions, Grade>()
 
-pub live summary = {
-  total = all_conditions.size
-  closed = @grades.count((_, grade) => grade != :open)
-  sturdy = @grades.count((_, grade) => grade == :sturdy)
-  if @grades.size < total {
-    "Trying all {total} conditions…"
-  } else if sturdy == total {
-    "Closed in all {total} conditions, even with any one receiver lost. Load the boat!"
-  } else if closed == 0 {
-    "Open in all {total} conditions."
-  } else if sturdy == 0 {
-    "Closed in {closed} of {total} conditions, but in each a single lost receiver could open it."
-  } else {
-    "Closed in {closed} of {total} conditions. In {sturdy} of those, it holds with any one receiver lost."
+  pub live grades = if @tried_plan == layout { @tried } else { Map<Conditions, Grade>() }
+
+  pub live summary = {
+    total = all_conditions.size
+    closed = @grades.count((_, grade) => grade != :open)
+    sturdy = @grades.count((_, grade) => grade == :sturdy)
+    if @grades.size < total {
+      "Trying all {total} conditions…"
+    } else if sturdy == total {
+      "Closed in all {total} conditions, even with any one receiver lost. Load the boat!"
+    } else if closed == 0 {
+      "Open in all {total} conditions."
+    } else if sturdy == 0 {
+      "Closed in {closed} of {total} conditions, but in each a single lost receiver could open it."
+    } else {
+      "Closed in {closed} of {total} conditions. In {sturdy} of those, it holds with any one receiver lost."
+    }
   }
-}
 
-task try_each {
-  run while hand.load is none
-  restart on planner.layout
+  task try_each {
+    run while not is_paused
+    restart on layout
 
-  if @tried_plan != planner.layout { (@tried_plan, @tried) = (planner.layout, Map()) }
-  for trial in all_conditions {
-    if @tried.has(trial) { continue }
-    await sleep(10ms)
-    @tried[trial] = grade_of(Gate(planner.chart, @tried_plan, trial))
+    if @tried_plan != layout { (@tried_plan, @tried) = (layout, Map()) }
+    for trial in all_conditions {
+      if @tried.has(trial) { continue }
+      await sleep(10ms)
+      @tried[trial] = grade_of(Gate(planner.chart, @tried_plan, trial))
+    }
   }
 }
 
