@@ -3,8 +3,10 @@ import storage
 import extra/undo
 import ./estuary/estuary
 import ./rules/conditions { Conditions, Tide, Weather }
+import ./rules/entry { Entry }
 import ./rules/grid { Square }
 import ./rules/plan { Plan, Receiver, Refusal }
+import ./rules/preview { Others, Preview }
 import ./rules/saving { SavedMooring }
 
 // A first visit begins with a gate that's nearly closed, so that there's something to mend.
@@ -86,6 +88,20 @@ spec fn moves_only(receiver: Receiver, place: Square?, earlier: Plan, later: Pla
   every it: Receiver {
     later.mooring(it) == if it == receiver { place } else { earlier.mooring(it) }
   }
+}
+
+// `shown` is the plan that the preview drew. If another tab has changed things since, this does
+// nothing, and returns false.
+pub fn use_positions(entries: [Entry], others: Others, shown: Plan) -> Bool {
+  claim result == (Preview.of(old @chart, old @layout, entries, others).outcome == shown)
+  claim (save called) == (result and shown != old @layout)
+  claim save.calls.size <= 1
+  claim before save(written) { saving.restore(old @chart, written) == shown }
+
+  next = Preview.of(@chart, @layout, entries, others).outcome else return false
+  if next != shown { return false }
+  change_to(next)
+  true
 }
 
 pub fn clear() { change_to(Plan()) }

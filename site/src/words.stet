@@ -1,7 +1,9 @@
 // How the page puts things.
 import ./point { Point }
+import ./reading/reading { Refused }
 import ./rules/chart { mooring_depth }
 import ./rules/plan { Receiver, Refusal, least_spacing }
+import ./rules/preview { Row }
 
 pub fn meters(centimeters: Int) -> Text { "{centimeters / 100}.{centimeters % 100 / 10} m" }
 
@@ -42,8 +44,8 @@ pub fn obstacle(reason: Refusal) -> Text {
   }
 }
 
-pub fn refusal(receiver: Receiver, reason: Refusal, is_aboard: Bool) -> Text {
-  why = match reason {
+fn why(reason: Refusal) -> Text {
+  match reason {
     :off_chart => "That's off the chart."
     :on(:land) => "That's dry land."
     :on(:drying_ground) => "That ground dries at low water."
@@ -51,22 +53,54 @@ pub fn refusal(receiver: Receiver, reason: Refusal, is_aboard: Bool) -> Text {
     :on(:shallows) => "There's less than {meters(mooring_depth)} there at low water."
     :too_close_to(other) => "It would foul mooring {other}, less than {least_spacing} m away."
   }
+}
 
+pub fn refusal(receiver: Receiver, reason: Refusal, is_aboard: Bool) -> Text {
   back = if is_aboard { "on the boat" } else { "where it was" }
-  "{why} Receiver {receiver} is back {back}."
+  "{why(reason)} Receiver {receiver} is back {back}."
+}
+
+pub fn preview_row(row: Row) -> Text {
+  match row {
+    :moves(distance) => "Moves {distance} m."
+    :from_boat => "Comes from the boat."
+    :problem(:unreadable) => "This can't be read."
+    :problem(:no_such_receiver) => "There's no such receiver."
+    :problem(:repeated(receiver)) => "An earlier entry gave receiver {receiver}."
+    :problem(:refused(reason)) => why(reason)
+  }
+}
+
+pub fn refused_text(reason: Refused) -> Text {
+  match reason {
+    :too_large => "This text is over 1 MB, which is too much to read."
+    :malformed => "This GPX is cut short or malformed, so none of it can be used."
+  }
+}
+
+pub fn skipped_waypoints(count: Int) -> Text {
+  "{count.with_noun("waypoint was", "waypoints were")} skipped, for not having a name like R07."
+}
+
+pub fn coming_aboard(receivers: [Receiver]) -> Text {
+  if receivers.is_empty() { return "No receiver would come aboard." }
+  "{named(receivers)} would come aboard."
+}
+
+// As in "Receiver 4" or "Receivers 1, 3 and 4".
+fn named(receivers: [Receiver]) -> Text {
+  last = receivers[receivers.size - 1]
+  others = receivers[..receivers.size - 1].map(it => "{it}").join(", ")
+  if others.is_empty() { "Receiver {last}" } else { "Receivers {others} and {last}" }
 }
 
 // Says which moorings of a saved plan aren't on the chart.
 pub fn left_out(too_shallow: [Receiver], damaged: Int) -> Text {
   var sentences = List<Text>()
-  if too_shallow.last() is some(last) {
-    others = too_shallow[..too_shallow.size - 1].map(it => "{it}").join(", ")
+  if not too_shallow.is_empty() {
+    (are, their) = if too_shallow.size == 1 { ("is", "its") } else { ("are", "their") }
     sentences.push(
-      if others.is_empty() {
-        "Receiver {last} is back on the boat, because its water was too shallow."
-      } else {
-        "Receivers {others} and {last} are back on the boat, because their water was too shallow."
-      }
+      "{named(too_shallow)} {are} back on the boat, because {their} water was too shallow."
     )
   }
 

@@ -106,7 +106,12 @@ fn char_named(name: Str) -> Char? {
     "quot" => '"'
     else => {
       number = try name.strip_prefix("#")
-      code = if number.strip_prefix("x") is some(hex) { hex.parse_digits(16) } else { number.parse_digits(10) }
+      code = if number.strip_prefix("x") is some(hex) {
+        hex.parse_digits(16)
+      } else {
+        number.parse_digits(10)
+      }
+
       found = try Char.of(try code)
       if is_forbidden(found) { none } else { found }
     }

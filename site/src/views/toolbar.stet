@@ -3,9 +3,11 @@ import ../commands
 import ../planner
 import ./boat_list { BoatList }
 import ./help { Help }
+import ./reader { Reader }
 
 pub view Toolbar() {
   var shows_positions = false
+  var shows_reader = false
   var shows_help = false
   live is_empty = planner.layout.moored().is_empty()
 
@@ -29,11 +31,13 @@ pub view Toolbar() {
       on.click={commands.perform(:clear)}
     />
     <Tool label="How it works" icon={icons.info} on.click={@shows_help = true}/>
+    <button on.click={@shows_reader = true}>"Read positions"</button>
     <button class="primary" on.click={@shows_positions = true}>
       <Icon name={icons.ship}/>"Positions"
     </button>
   </div>
   if @shows_help { <Help on.close={@shows_help = false}/> }
+  if @shows_reader { <Reader on.close={@shows_reader = false}/> }
   if @shows_positions { <BoatList on.close={@shows_positions = false}/> }
 }
 

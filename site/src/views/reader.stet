@@ -1,0 +1,102 @@
+// Reads positions back in, and shows what they'd do before anything changes.
+import fields
+import extra/data_table { column }
+import widgets/dialog
+import ../outlook
+import ../planner
+import ../reading/reading { Reading }
+import ../rules/plan { Plan }
+import ../rules/preview { Others, Preview, Row, is_problem }
+import ../words
+
+pub view Reader(on.close) {
+  var text = ""
+  var brings_others_aboard = false
+  live others: Others = if @brings_others_aboard { :come_aboard } else { :stay }
+  live found = Reading.of(@text)
+  live previewed = Preview.of(planner.chart, planner.layout, @found.entries, @others)
+  live problems = @previewed.rows.count(is_problem)
+
+  <dialog.Dialog class="reader" aria-label="Read positions" on.close={on.close()}>
+    <h2>"Read positions"</h2>
+    <label>
+      "A list of positions, or GPX"
+      <textarea
+        autofocus
+        spellcheck="false"
+        autocapitalize="off"
+        placeholder="R07 48°01.440' N 012°15.632' W\nR08, 48.01140, -12.25851"
+        value={edit @text}
+      ></textarea>
+    </label>
+    <label>
+      <input type="checkbox" checked={edit @brings_others_aboard}/>"Bring the others aboard"
+    </label>
+    if not @found.entries.is_empty() { <Rows found={@found} rows={@previewed.rows}/> }
+    <div class="findings" role="status">
+      if @found.refused is some(reason) { <p class="danger">{words.refused_text(reason)}</p> }
+      if @found.skipped_waypoints > 0 { <p>{words.skipped_waypoints(@found.skipped_waypoints)}</p> }
+      if @found.is_gpx and @found.entries.is_empty() {
+        <p>"This GPX has no receiver's position."</p>
+      }
+      if @brings_others_aboard and not @found.entries.is_empty() {
+        <p>{words.coming_aboard(@previewed.coming_aboard)}</p>
+      }
+      if @problems > 0 {
+        <p class="danger">
+          "{@problems.with_noun("entry has", "entries have")} a problem, so none can be used."
+        </p>
+      }
+      if @previewed.outcome is some(outcome) { <Sentence outcome={outcome}/> }
+    </div>
+    <footer>
+      <button class="ghost" on.click={on.close()}>"Close"</button>
+      <UseButton
+        outcome={@previewed.outcome}
+        on.use={if planner.use_positions(@found.entries, @others, value) { on.close() }}
+      />
+    </footer>
+  </dialog.Dialog>
+}
+
+view Sentence(outcome: Plan) {
+  live trial = outlook.grading(outcome)
+
+  <p>{@trial.summary}</p>
+}
+
+// It sends the plan that was last drawn.
+view UseButton(outcome: Plan?, on.use: Plan) {
+  <button
+    class="primary"
+    disabled={outcome is none}
+    on.click={if outcome is some(it) { on.use(it) }}
+  >
+    "Use these positions"
+  </button>
+}
+
+// The table needs only each row's place. The words are made for just the rows that are in view.
+data Place { index: Int }
+Place is fields.Fields
+
+view Rows(found: Reading, rows: [Row]) {
+  live columns = [
+    column("label", if found.is_gpx { "Name" } else { "Line" }, width: 56, has_data: false),
+    column("receiver", "Receiver", width: 68, has_data: false),
+    column("finding", "What would happen", cell_class: "wrap", has_data: false),
+  ]
+  live places = List.filled_by(rows.size, index => Place { index })
+  live table = data_table.table(@places, it => "{it.index}", @columns, is_paged: false)
+
+  <data_table.Table table={@table} class="rows" label="Preview" cards={false}>
+    view cell(place, field) {
+      row = rows.get(place.index) else return
+      match field {
+        "label" => "{found.labels[place.index]}"
+        "receiver" => if found.entries[place.index] is :position(some(receiver), _) { "{receiver}" }
+        else => <span class.danger={is_problem(row)}>{words.preview_row(row)}</span>
+      }
+    }
+  </data_table.Table>
+}

@@ -1,0 +1,211 @@
+import test_tabs { css, open_tab, wait }
+import ../page_helpers {
+  double_gate, drop_at, moorings, numbered, open_planner, open_with, save_of, shown_plan,
+}
+import ./reader_helpers { box, enter, example, final_findings, findings, rows, use_them }
+
+with test_tabs
+
+const fifth = "R05 48°00.684' N 012°15.510' W"
+const second = "R02 48°00.306' N 012°15.833' W"
+
+fn copy_text() -> Text {
+  tab = open_tab("/", browser: "sender")
+  tab.store(:unsent, "moorings", save_of(numbered(double_gate)))
+  tab.click("Positions")
+  tab.click("Copy")
+  copied = tab.copied() else panic("nothing was copied")
+  tab.close()
+  copied
+}
+
+test "case 1: a copied plan is previewed, used, undone in one step and saved" {
+  set_time_limit(120s)
+  text = copy_text()
+  tab = open_tab("/")
+  enter(tab, [text])
+  expect rows(tab).size == 14 and rows(tab)[0] == "2 1 Moves 453 m."
+  expect rows(tab)[4..] == List.filled_by(10, i => "{i + 6} {i + 5} Comes from the boat.")
+  expect final_findings(tab)
+    == ["Closed in all 27 conditions, even with any one receiver lost. Load the boat!"]
+  expect shown_plan(tab) == example and tab.stored(:unsent, "moorings") is none
+  expect tab.texts(css(".outlook p")) == ["Open in all 27 conditions."]
+
+  tab.click(use_them)
+  expect tab.count(css("dialog")) == 0 and shown_plan(tab) == numbered(double_gate)
+  tab.click("Undo")
+  expect shown_plan(tab) == example and tab.is_disabled("Undo")
+  tab.click("Redo")
+  tab.reload()
+  expect shown_plan(tab) == numbered(double_gate)
+}
+
+test "case 1: a plan that's read over itself leaves nothing to undo" {
+  set_time_limit(120s)
+  text = copy_text()
+  tab = open_with(double_gate)
+  enter(tab, [text])
+  expect rows(tab) == List.filled_by(14, i => "{i + 2} {i + 1} Moves 0 m.")
+  tab.click(use_them)
+  expect tab.count(css("dialog")) == 0 and tab.is_disabled("Undo")
+}
+
+test "case 2: 35 m costs the double gate its spare, but not if the preview is closed" {
+  set_time_limit(120s)
+  tab = open_with(double_gate)
+  lines = [
+    "R01 48°01.431' N 012°15.629' W",
+    "r5, 48.01140, -12.25851, new battery",
+    "13 47 59.795 N 12 15.549 W",
+  ]
+
+  enter(tab, lines)
+  expect rows(tab) == ["1 1 Moves 25 m.", "2 5 Moves 0 m.", "3 13 Moves 35 m."]
+  expect final_findings(tab)
+    == ["Closed in 27 of 27 conditions. In 26 of those, it holds with any one receiver lost."]
+  tab.press("escape")
+  expect tab.count(css("dialog")) == 0 and tab.is_disabled("Undo")
+  expect shown_plan(tab) == numbered(double_gate)
+
+  enter(tab, lines)
+  tab.click(use_them)
+  var moved = numbered(double_gate)
+  (moved[0], moved[12]) = ((1, 216, 42), (13, 220, 163))
+  expect shown_plan(tab) == moved
+  tab.click(css(`.tile[aria-label^="Rough, 4.0 m"]`))
+  expect tab.texts(css(".weak-links button")) == ["11"]
+}
+
+test "case 3: two moorings can swap places" {
+  tab = open_tab("/")
+  enter(tab, [second])
+  expect rows(tab) == ["1 2 It would foul mooring 3, less than 100 m away."]
+  expect tab.is_disabled(use_them)
+  tab.paste(box, "\nR03 48°00.616' N 012°15.510' W")
+  expect rows(tab) == ["1 2 Moves 700 m.", "2 3 Moves 700 m."]
+  tab.click(use_them)
+  expect shown_plan(tab) == [example[0], (2, 206, 125), (3, 222, 102), example[3]]
+}
+
+test "case 3: the others can be brought aboard, which has to be ticked each time" {
+  tab = open_tab("/")
+  enter(tab, [second])
+  tab.click("Bring the others aboard")
+  expect findings(tab)[0] == "Receivers 1, 3 and 4 would come aboard."
+  tab.click(use_them)
+  expect shown_plan(tab) == [(2, 206, 125)]
+  tab.click("Read positions")
+  expect tab.value(box) == "" and not tab.is_checked("Bring the others aboard")
+}
+
+test "case 4: each line gives its first problem, and none is used" {
+  set_time_limit(120s)
+  tab = open_tab("/")
+  enter(tab, [
+    fifth,
+    "",
+    "R06 48°00.778' N 012°15.510' W",
+    "R07 47°59.860' N 012°17.488' W",
+    "R08 48.01140 12.25851",
+    "R15 48°01.440' N 012°15.632' W",
+    "R05 48°01.440' N 012°15.632' W",
+    `R09 48°01'26.4" N 012°15'37.9" W`,
+    "R10 47°60.000' N 012°15.632' W",
+  ])
+
+  expect rows(tab) == [
+    "1 5 Comes from the boat.",
+    "3 6 That ground dries at low water.",
+    "4 7 There's less than 0.5 m there at low water.",
+    "5 8 That's off the chart.",
+    "6 There's no such receiver.",
+    "7 5 An earlier entry gave receiver 5.",
+    "8 This can't be read.",
+    "9 This can't be read.",
+  ]
+
+  expect final_findings(tab) == ["7 entries have a problem, so none can be used."]
+  expect tab.is_disabled(use_them)
+}
+
+test "case 4: an empty box can't be used" {
+  tab = open_tab("/")
+  tab.click("Read positions")
+  expect tab.is_focused(box) and tab.is_disabled(use_them)
+  tab.click("Bring the others aboard")
+  expect tab.is_disabled(use_them) and findings(tab) == []
+}
+
+test "case 5: a thousandth of a minute can put a mooring in the lane, or off the chart" {
+  set_time_limit(120s)
+  tab = open_tab("/")
+  for (allowed, x, y, refused, reason) in [
+    (
+      "00.516' N 012°15.672",
+      214,
+      109,
+      "00.515' N 012°15.672",
+      "Moorings aren't allowed in the shipping lane.",
+    ),
+    ("00.778' N 012°20.000", 0, 90, "00.778' N 012°20.001", "That's off the chart."),
+  ] {
+    enter(tab, ["R06 48°{refused}' W"])
+    expect rows(tab) == ["1 6 {reason}"] and tab.is_disabled(use_them)
+    tab.type(box, "R06 48°{allowed}' W")
+    tab.click(use_them)
+    expect shown_plan(tab) == example + [(6, x, y)]
+  }
+}
+
+test "case 7: keys in the box leave the chart alone, and the preview follows another tab" {
+  set_time_limit(120s)
+  tab = open_planner()
+  drop_at(tab, "Mooring 2", 140, 60)
+  dragged = shown_plan(tab)
+  expect dragged[1] == (2, 140, 60)
+  enter(tab, [fifth])
+  for key in ["left", "up", "right", "down", "home", "delete"] { tab.press(key) }
+  expect tab.value(box) == fifth[1..]
+  tab.press("ctrl+z")
+  expect tab.value(box) == fifth and shown_plan(tab) == dragged
+  expect rows(tab) == ["1 5 Comes from the boat."] and tab.is_enabled(use_them)
+
+  other = open_planner()
+  drop_at(other, "Receiver 8", 221, 98)
+  expect rows(tab) == ["1 5 It would foul mooring 8, less than 100 m away."]
+  expect tab.is_disabled(use_them)
+}
+
+test "what another tab has done meanwhile is kept" {
+  (tab, other) = (open_tab("/"), open_tab("/"))
+  enter(tab, [fifth])
+  other.press_in("Mooring 4", "delete")
+  tab.click(use_them)
+  for it in [tab, other] { expect moorings(it) == ["1", "2", "3", "5"] }
+}
+
+test "the sentence is never for earlier text, or an earlier plan" {
+  set_time_limit(120s)
+  tab = open_tab("/")
+  closed: List<Text> = [
+    "Closed in 10 of 27 conditions, but in each a single lost receiver could open it.",
+  ]
+  trying: List<Text> = ["Trying all 27 conditions…"]
+  enter(tab, ["R07 48.02400 -12.26053"])
+  expect findings(tab) == trying and tab.is_enabled(use_them)
+  expect final_findings(tab) == closed
+
+  tab.paste(box, "\n{fifth}")
+  expect findings(tab) == trying
+  wait(100ms)
+  tab.store(:unsent, "moorings", "[]")
+  expect findings(tab) == trying
+  expect final_findings(tab) == ["Open in all 27 conditions."]
+}
+
+test "text of over a megabyte is refused, with the reason" {
+  tab = open_tab("/")
+  enter(tab, [fifth.pad_end(1_000_001)])
+  expect findings(tab) == ["This text is over 1 MB, which is too much to read."]
+  expect rows(tab) == [] and tab.is_disabled(use_them)
+}
