@@ -1,21 +1,36 @@
 // Reads positions back in, and shows what they'd do before anything changes.
 import fields
+import uploads
 import extra/data_table { column }
 import widgets/dialog
 import ../outlook
 import ../planner
-import ../reading/reading { Reading }
+import ../reading/reading { Reading, most_bytes }
 import ../rules/plan { Plan }
 import ../rules/preview { Others, Preview, Row, is_problem }
 import ../words
 
 pub view Reader(on.close) {
   var text = ""
+  var file_refusal: Text? = none
   var brings_others_aboard = false
   live others: Others = if @brings_others_aboard { :come_aboard } else { :stay }
   live found = Reading.of(@text)
   live previewed = Preview.of(planner.chart, planner.layout, @found.entries, @others)
   live problems = @previewed.rows.count(is_problem)
+
+  action open(file: File) {
+    restart if running
+
+    @file_refusal = none
+    if Files.size(file) > most_bytes {
+      @file_refusal = "{Files.name(file)} wasn't opened, because it's over 1 MB."
+    } else if await Files.read_text(file) is some(contents) {
+      @text = contents
+    } else {
+      @file_refusal = "{Files.name(file)} wasn't opened, because it can't be read as UTF-8 text."
+    }
+  }
 
   <dialog.Dialog class="reader" aria-label="Read positions" on.close={on.close()}>
     <h2>"Read positions"</h2>
@@ -27,29 +42,38 @@ pub view Reader(on.close) {
         autocapitalize="off"
         placeholder="R07 48°01.440' N 012°15.632' W\nR08, 48.01140, -12.25851"
         value={edit @text}
+        on.input={@file_refusal = none}
       ></textarea>
     </label>
-    <label>
-      <input type="checkbox" checked={edit @brings_others_aboard}/>"Bring the others aboard"
-    </label>
-    if not @found.entries.is_empty() { <Rows found={@found} rows={@previewed.rows}/> }
-    <div class="findings" role="status">
-      if @found.refused is some(reason) { <p class="danger">{words.refused_text(reason)}</p> }
-      if @found.skipped_waypoints > 0 { <p>{words.skipped_waypoints(@found.skipped_waypoints)}</p> }
-      if @found.is_gpx and @found.entries.is_empty() {
-        <p>"This GPX has no receiver's position."</p>
-      }
-      if @brings_others_aboard and not @found.entries.is_empty() {
-        <p>{words.coming_aboard(@previewed.coming_aboard)}</p>
-      }
-      if @problems > 0 {
-        <p class="danger">
-          "{@problems.with_noun("entry has", "entries have")} a problem, so none can be used."
-        </p>
-      }
-      if @previewed.outcome is some(outcome) { <Sentence outcome={outcome}/> }
+    <div class="row">
+      <uploads.FileButton multiple={false} on.files={for file in value { open(file) }}>
+        "Open a file"
+      </uploads.FileButton>
+      <label>
+        <input type="checkbox" checked={edit @brings_others_aboard}/>"Bring the others aboard"
+      </label>
     </div>
+    if @file_refusal is some(refusal) { <p class="danger" role="alert">{refusal}</p> }
+    if not @found.entries.is_empty() { <Rows found={@found} rows={@previewed.rows}/> }
     <footer>
+      <div class="findings" role="status">
+        if @found.refused is some(reason) { <p class="danger">{words.refused_text(reason)}</p> }
+        if @found.skipped_waypoints > 0 {
+          <p>{words.skipped_waypoints(@found.skipped_waypoints)}</p>
+        }
+        if @found.is_gpx and @found.entries.is_empty() {
+          <p>"This GPX has no receiver's position."</p>
+        }
+        if @brings_others_aboard and not @found.entries.is_empty() {
+          <p>{words.coming_aboard(@previewed.coming_aboard)}</p>
+        }
+        if @problems > 0 {
+          <p class="danger">
+            "{@problems.with_noun("entry has", "entries have")} a problem, so none can be used."
+          </p>
+        }
+        if @previewed.outcome is some(outcome) { <Sentence outcome={outcome}/> }
+      </div>
       <button class="ghost" on.click={on.close()}>"Close"</button>
       <UseButton
         outcome={@previewed.outcome}

@@ -1,13 +1,16 @@
-import test_tabs { css, open_tab, wait }
+import test_tabs { css, open_blank_tab, open_tab, role, wait }
 import ../page_helpers {
   double_gate, drop_at, moorings, numbered, open_planner, open_with, save_of, shown_plan,
 }
-import ./reader_helpers { box, enter, example, final_findings, findings, rows, use_them }
+import ../reading/samples { plotter_file }
+import ./reader_helpers { box, enter, example, final_findings, findings, open_file, rows, use_them }
 
 with test_tabs
 
 const fifth = "R05 48°00.684' N 012°15.510' W"
 const second = "R02 48°00.306' N 012°15.833' W"
+
+fn padded(line: Str, bytes: Int) -> Text { line + " ".repeat(bytes - line.size) }
 
 fn copy_text() -> Text {
   tab = open_tab("/", browser: "sender")
@@ -48,6 +51,32 @@ test "case 1: a plan that's read over itself leaves nothing to undo" {
   expect rows(tab) == List.filled_by(14, i => "{i + 2} {i + 1} Moves 0 m.")
   tab.click(use_them)
   expect tab.count(css("dialog")) == 0 and tab.is_disabled("Undo")
+}
+
+test "case 1: a downloaded GPX file reads back as its plan, with the others brought aboard" {
+  set_time_limit(120s)
+  sender = open_tab("/", browser: "sender")
+  sender.store(:unsent, "moorings", save_of(numbered(double_gate)))
+  sender.click("Positions")
+  sender.click("Download GPX")
+  file = sender.downloads()[0]
+  sender.close()
+
+  tab = open_tab("/")
+  tab.click("Read positions")
+  open_file(tab, file.name, file.body)
+  tab.click("Bring the others aboard")
+  expect tab.value(box) == file.text() and rows(tab).size == 14
+  expect rows(tab)[13] == "R14 14 Comes from the boat."
+  expect final_findings(tab) == [
+    "No receiver would come aboard.",
+    "Closed in all 27 conditions, even with any one receiver lost. Load the boat!",
+  ]
+
+  tab.click(use_them)
+  expect shown_plan(tab) == numbered(double_gate)
+  tab.click("Undo")
+  expect shown_plan(tab) == example and tab.is_disabled("Undo")
 }
 
 test "case 2: 35 m costs the double gate its spare, but not if the preview is closed" {
@@ -157,6 +186,33 @@ test "case 5: a thousandth of a minute can put a mooring in the lane, or off the
   }
 }
 
+test "case 6: a plotter's file gives one receiver, and is refused if it's cut short" {
+  set_time_limit(120s)
+  tab = open_tab("/")
+  tab.click("Read positions")
+  open_file(tab, "cut.gpx", plotter_file.trim_suffix("</gpx>"))
+  expect findings(tab) == ["This GPX is cut short or malformed, so none of it can be used."]
+  expect rows(tab) == [] and tab.is_disabled(use_them)
+
+  open_file(tab, "marks.gpx", "<gpx><wpt/><wpt/></gpx>")
+  expect tab.is_disabled(use_them)
+    and findings(tab) == [
+      "2 waypoints were skipped, for not having a name like R07.",
+      "This GPX has no receiver's position.",
+    ]
+
+  open_file(tab, "whole.gpx", plotter_file)
+  expect rows(tab) == ["R07 7 Comes from the boat."]
+  expect tab.texts(css(".rows th"))[0] == "Name"
+  expect final_findings(tab) == [
+    "1 waypoint was skipped, for not having a name like R07.",
+    "Closed in 10 of 27 conditions, but in each a single lost receiver could open it.",
+  ]
+
+  tab.click(use_them)
+  expect shown_plan(tab) == example + [(7, 216, 41)]
+}
+
 test "case 7: keys in the box leave the chart alone, and the preview follows another tab" {
   set_time_limit(120s)
   tab = open_planner()
@@ -205,7 +261,59 @@ test "the sentence is never for earlier text, or an earlier plan" {
 
 test "text of over a megabyte is refused, with the reason" {
   tab = open_tab("/")
-  enter(tab, [fifth.pad_end(1_000_001)])
+  enter(tab, [padded(fifth, 1_000_001)])
   expect findings(tab) == ["This text is over 1 MB, which is too much to read."]
   expect rows(tab) == [] and tab.is_disabled(use_them)
+}
+
+test "a file that's too large, or isn't text, leaves the box as it was" {
+  set_time_limit(120s)
+  tab = open_tab("/")
+  enter(tab, [fifth])
+  open_file(tab, "big.txt", padded(second, 1_000_001))
+  expect tab.texts(role(:alert)) == ["big.txt wasn't opened, because it's over 1 MB."]
+  open_file(tab, "photo.jpg", [0xff, 0xd8])
+  expect tab.texts(role(:alert))
+    == ["photo.jpg wasn't opened, because it can't be read as UTF-8 text."]
+  expect tab.value(box) == fifth
+  tab.paste(box, " ")
+  expect tab.count(role(:alert)) == 0
+
+  open_file(tab, "full.txt", padded(second, 1_000_000))
+  expect rows(tab) == ["1 2 It would foul mooring 3, less than 100 m away."]
+}
+
+test "the same file can be opened again, after its text has been changed" {
+  tab = open_tab("/")
+  tab.click("Read positions")
+  open_file(tab, "boat.txt", fifth)
+  tab.type(box, "no")
+  open_file(tab, "boat.txt", fifth)
+  expect tab.value(box) == fifth
+}
+
+test "case 8: on a phone, the box, all 14 rows and the button can be reached" {
+  set_time_limit(120s)
+  text = copy_text()
+  tab = open_blank_tab()
+  tab.add_touch_screen()
+  tab.resize(390, 800)
+  tab.visit("/")
+  expect not tab.overflows_horizontally(css("html"))
+  enter(tab, [text])
+  for part in ["html", "dialog", ".rows", ".rows td", "textarea"] {
+    expect not tab.overflows_horizontally(css(part))
+  }
+
+  table = tab.bounding_box(css(".rows"))
+  boxes = tab.bounding_boxes(css(".rows tbody tr:has(span)"))
+  expect boxes.size == 14 and boxes[13].y + boxes[13].height <= table.y + table.height + 1.0
+  for it in boxes + [tab.bounding_box(box), tab.bounding_box(use_them)] {
+    expect it.x >= 0.0 and it.x + it.width <= 390.0
+  }
+
+  button = tab.bounding_box(use_them)
+  expect button.y + button.height <= 800.0
+  tab.tap(use_them)
+  expect shown_plan(tab) == numbered(double_gate)
 }

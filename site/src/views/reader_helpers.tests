@@ -10,6 +10,11 @@ pub fn enter(tab: BrowserTab, lines: [Str]) {
   tab.paste(box, lines.join("\n"))
 }
 
+pub fn open_file(tab: BrowserTab, name: Str, contents: [u8]) {
+  tab.add_file(name, "application/octet-stream", contents)
+  tab.type(css("input[type=file]"), name)
+}
+
 pub fn rows(tab: BrowserTab) -> List<Text> { tab.texts(css(".rows tbody tr:has(span)")) }
 pub fn findings(tab: BrowserTab) -> List<Text> { tab.texts(css(".findings p")) }
 

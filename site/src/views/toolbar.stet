@@ -31,10 +31,12 @@ pub view Toolbar() {
       on.click={commands.perform(:clear)}
     />
     <Tool label="How it works" icon={icons.info} on.click={@shows_help = true}/>
-    <button on.click={@shows_reader = true}>"Read positions"</button>
-    <button class="primary" on.click={@shows_positions = true}>
-      <Icon name={icons.ship}/>"Positions"
-    </button>
+    <div class="row" style.gap="4px">
+      <button on.click={@shows_reader = true}>"Read positions"</button>
+      <button class="primary" on.click={@shows_positions = true}>
+        <Icon name={icons.ship}/>"Positions"
+      </button>
+    </div>
   </div>
   if @shows_help { <Help on.close={@shows_help = false}/> }
   if @shows_reader { <Reader on.close={@shows_reader = false}/> }
