@@ -1,9 +1,9 @@
 /* It hangs from the top, so that the box stays still while the preview grows under it. */
 .reader { width: 38rem; margin-top: 1rem; overflow-wrap: anywhere; }
-textarea { min-height: 5.5rem; max-height: 8rem; font-family: var(--font-mono); }
+textarea { field-sizing: fixed; height: 8rem; font-family: var(--font-mono); }
 
 /* The rows are close enough for all fourteen to show at once. */
-.rows { --row-background: var(--panel); max-height: 30rem; }
+.rows { --row-background: var(--panel); max-height: 26rem; }
 .rows :global(table) { min-width: 0 !important; }
 .rows :global(:is(th, td)) { height: auto; padding: 2px 4px; }
 
@@ -18,6 +18,6 @@ footer { flex-wrap: wrap; }
 
 @media (max-width: 600px) {
   .reader { padding: 16px; }
-  textarea { max-height: 6rem; font-family: inherit; tab-size: 2; }
+  textarea { height: 6rem; font-family: inherit; tab-size: 2; }
   .rows :global(td) { font-size: 0.8rem; }
 }
