@@ -19,7 +19,8 @@ in Stet. Stet's pages are experimental, and this one has been tried only in Chro
   landed, and a mouse or a pen at 4 px. A drag can then end as near its start as you like.
 - **Zoom and pan** with the buttons, a drag or a pinch. A zoomed chart follows the keys. Two fingers
   on the chart are a pinch wherever they land, unless the first has begun to drag a mooring. Then
-  the second does nothing until that's put down.
+  the second does nothing until that's put down. On a phone the chart's names are larger, and the
+  minor ones show only once it's zoomed in.
 - **Change the weather and the tide.** A grid of tiles grades the plan in all 27 combinations.
 - **Look for amber buoys.** Losing any one of those would open the gate. Choose one under "If one
   receiver is lost" to see the gap.

@@ -82,22 +82,23 @@ pub const features: List<Feature> = [
 
 pub type Kind = land | flat | channel | end
 
-pub data Name { key text: Text, kind: Kind, x: F64, y: F64, degrees: F64 = 0.0 }
+// A minor name is left off a phone's chart until that's zoomed in.
+pub data Name { key text: Text, kind: Kind, x: F64, y: F64, degrees: F64 = 0.0, is_minor: Bool = false }
 
 pub const names: List<Name> = [
   Name { text: "River", kind: :end, x: 15, y: 90 },
   Name { text: "Sea", kind: :end, x: 307, y: 108 },
   Name { text: "Heron Island", kind: :land, x: 219, y: 75 },
   Name { text: "Long Holm", kind: :land, x: 184, y: 152, degrees: -14 },
-  Name { text: "The Calf", kind: :land, x: 117, y: 82 },
+  Name { text: "The Calf", kind: :land, x: 117, y: 82, is_minor: true },
   Name { text: "Beacon Ness", kind: :land, x: 219, y: 25 },
-  Name { text: "Wade Point", kind: :land, x: 221, y: 201 },
-  Name { text: "Eel Rock", kind: :flat, x: 100, y: 149 },
-  Name { text: "The Scutes", kind: :flat, x: 291, y: 88 },
-  Name { text: "Tern Rock", kind: :flat, x: 262, y: 177 },
-  Name { text: "Curlew Flats", kind: :flat, x: 48, y: 64, degrees: -24 },
-  Name { text: "Samphire Flats", kind: :flat, x: 22, y: 143, degrees: 14 },
-  Name { text: "Middle Ground", kind: :flat, x: 160, y: 85, degrees: -10 },
+  Name { text: "Wade Point", kind: :land, x: 221, y: 201, is_minor: true },
+  Name { text: "Eel Rock", kind: :flat, x: 100, y: 149, is_minor: true },
+  Name { text: "The Scutes", kind: :flat, x: 291, y: 88, is_minor: true },
+  Name { text: "Tern Rock", kind: :flat, x: 262, y: 177, is_minor: true },
+  Name { text: "Curlew Flats", kind: :flat, x: 48, y: 64, degrees: -24, is_minor: true },
+  Name { text: "Samphire Flats", kind: :flat, x: 22, y: 143, degrees: 14, is_minor: true },
+  Name { text: "Middle Ground", kind: :flat, x: 160, y: 85, degrees: -10, is_minor: true },
   Name { text: "The Wade", kind: :flat, x: 189, y: 182 },
   Name { text: "North Gut", kind: :channel, x: 134, y: 52, degrees: -3 },
   Name { text: "The Swatchway", kind: :channel, x: 134, y: 179, degrees: 8 },

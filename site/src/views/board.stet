@@ -55,7 +55,7 @@ pub view Board() {
       on.pointermove={if hand.move_over_chart(event) is some(motion) { follow(motion) }}
     >
       <div id="chart" on.pointerdown={hand.press_chart(event)}>
-        <Seabed/>
+        <Seabed zoom={@zoom.scale}/>
         <Glows/>
         <Thread/>
         <Moorings zoom={@zoom.scale}/>

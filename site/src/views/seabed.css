@@ -26,3 +26,14 @@
 .title { fill: #e6d8b5; font-size: 7px; }
 .note { fill: #a3977a; font-size: 3.3px; }
 .rule { fill: none; stroke: #a3977a; stroke-width: 0.3; }
+
+/* These sizes are in squares. They keep a name at 9 px or more, on a phone's side and upright. */
+@media (max-width: 820px) {
+  .far .name { font-size: 5.2px; }
+}
+
+@media (max-width: 600px) {
+  .far .name { font-size: 8.8px; letter-spacing: 0; }
+  .far .title { font-size: 9.5px; }
+  .far .minor { display: none; }
+}

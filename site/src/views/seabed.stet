@@ -19,12 +19,16 @@ fn ground_above(estuary: Chart, squares: [Square], height: Int) -> Text {
   outline(squares, square => F64(Int(estuary.heights.at(square)) - height) + 0.5)
 }
 
-pub view Seabed() {
+// From this zoom, names of the usual size can be read on a phone.
+const close_up_zoom = 2.4
+
+pub view Seabed(zoom: F64) {
   live squares = grid.all_squares()
   live tide = planner.chosen.tide
 
   <svg
     class="seabed"
+    class.far={zoom < close_up_zoom}
     width={columns * 10}
     viewBox="0 0 {columns} {rows}"
     role="img"
@@ -56,6 +60,7 @@ pub view Seabed() {
     for name in geography.names {
       <text
         class="name of-{name.kind.name}"
+        class.minor={name.is_minor}
         transform="translate({name.x} {name.y}) rotate({name.degrees})"
       >
         {name.text}

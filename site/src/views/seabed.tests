@@ -1,6 +1,7 @@
-import test_tabs { css, open_tab }
+import test_tabs { BrowserTab, css, open_tab }
 import ../drawing/paths { points_of }
 import ../estuary/estuary { sturry }
+import ../page_helpers { open_on_phone, open_planner }
 import ../point { Point, middle_of }
 
 with test_tabs
@@ -27,4 +28,34 @@ test "the lane that refuses a mooring is the one that's drawn, to within 5 m" {
       expect distance > 4.8
     }
   }
+}
+
+fn expect_names_apart(tab: BrowserTab) {
+  (chart, boxes) = (tab.bounding_box(css("#chart")), tab.bounding_boxes(css(".name, .title")))
+  for i, box in boxes {
+    expect chart.x <= box.x and box.x + box.width <= chart.x + chart.width
+    expect not boxes[..i].any(it => it.overlaps(box))
+  }
+}
+
+test "case 8: on a phone, the main names are in type of at least 9 px, and none overlap" {
+  set_time_limit(120s)
+  tab = open_planner()
+  for (width, height) in [(390, 800), (360, 740), (600, 900), (667, 375), (800, 390)] {
+    tab.resize(width, height)
+    expect_names_apart(tab)
+
+    // A test can't ask for a font's size. In 9 px Times, the narrowest of the chart's fonts, these
+    // are about 37 px and 36 px long.
+    expect tab.bounding_box(css(".name", text: "North Gut")).width >= 37.0
+    expect tab.bounding_box(css(".name", text: "The Wade")).width >= 36.0
+    expect tab.bounding_boxes(css(".name")).all(it => it.height >= 10.0)
+  }
+}
+
+test "a phone's minor names come back when it's zoomed in" {
+  tab = open_on_phone()
+  expect tab.texts(css(".name")).size == 9
+  for _ in 0..3 { tab.click("Zoom in") }
+  expect tab.count(css(".far")) == 0 and tab.texts(css(".name")).size == 17
 }
