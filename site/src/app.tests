@@ -81,6 +81,7 @@ test "the help gives the model's figures, and closes" {
   expect tab.has_text(css("dialog"), "It needs 0.5 m of water")
   expect tab.has_text(css("dialog"), "They need at least 0.5 m of water at the lowest tide")
   expect tab.has_text(css("dialog"), "closed at every step can still have a gap between two")
+  expect tab.has_text(css("dialog"), "the verdict is for that square's middle, up to 18 m away")
   tab.press("escape")
   expect tab.count(css("dialog")) == 0
 }

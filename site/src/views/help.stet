@@ -36,6 +36,12 @@ pub view Help(on.close) {
       "and Delete brings it aboard. A tap only selects one, and two fingers zoom the chart, even "
       "if they land on buoys."
     </p>
+    <p>
+      <strong>"Reading positions. "</strong>
+      "Give a name, a latitude and a longitude on each line, as in R07 48°01.440' N 012°15.632' W "
+      "or 7, 48.02400, -12.26053. Or give GPX, with waypoints named like R07. A position goes to "
+      "the square that holds it, and the verdict is for that square's middle, up to 18 m away."
+    </p>
     <shortcuts.Sheet commands={commands.all}/>
     <footer><button class="primary" on.click={on.close()}>"Close"</button></footer>
   </dialog.Dialog>
