@@ -83,7 +83,14 @@ pub const features: List<Feature> = [
 pub type Kind = land | flat | channel | end
 
 // A minor name is left off a phone's chart until that's zoomed in.
-pub data Name { key text: Text, kind: Kind, x: F64, y: F64, degrees: F64 = 0.0, is_minor: Bool = false }
+pub data Name {
+  key text: Text,
+  kind: Kind,
+  x: F64,
+  y: F64,
+  degrees: F64 = 0.0,
+  is_minor: Bool = false,
+}
 
 pub const names: List<Name> = [
   Name { text: "River", kind: :end, x: 15, y: 90 },

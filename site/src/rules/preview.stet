@@ -16,6 +16,8 @@ pub data Preview { rows: List<Row>, coming_aboard: List<Receiver>, outcome: Plan
 pub fn Preview.of(chart: Chart, layout: Plan, entries: [Entry], others: Others) -> Preview {
   proved require layout.is_safe(chart)
 
+  claim never panics
+  claim terminates
   claim result.rows.size == entries.size
   claim (result.outcome is not none)
     == (entries.size > 0 and every row in result.rows { row is not :problem(_) })
@@ -42,26 +44,135 @@ pub fn Preview.of(chart: Chart, layout: Plan, entries: [Entry], others: Others) 
         and not is_listed(entries, receiver))
   }
 
+  // A row gives its entry's first problem, or its true move. Spacing is judged last, on the whole.
+  claim every i, row in result.rows {
+    if is_spacing_judged(chart, entries) and entries[i] is :position(some(receiver), some(square)) {
+      match row {
+        :problem(:refused(:too_close_to(other))) => fouls(
+          layout, entries, others, receiver, square, other,
+        )
+          and every lower: Receiver {
+            lower >= other or not fouls(layout, entries, others, receiver, square, lower)
+          }
+        else => tells_of(row, chart, layout, entries, i)
+          and every other: Receiver { not fouls(layout, entries, others, receiver, square, other) }
+      }
+    } else {
+      tells_of(row, chart, layout, entries, i)
+    }
+  }
+
   var rows = rows_before_spacing(chart, layout, entries)
-  unlisted = layout.moored().filter(it => not is_listed(entries, it.receiver))
-  coming_aboard = if others == :come_aboard { unlisted.map(it => it.receiver) } else { [] }
+  coming_aboard = if others == :come_aboard { unlisted(layout, entries) } else { [] }
   if entries.is_empty() or rows.any(is_problem) {
     return Preview { rows, coming_aboard, outcome: none }
   }
 
-  listed = entries.map(it => it.mooring() else panic("an entry with no problem is a mooring"))
-  wanted = listed + unlisted.filter(_ => others == :stay)
-  for i, mooring in listed {
-    if lowest_fouled(wanted, mooring) is some(other) {
-      rows[i] = :problem(:refused(:too_close_to(other)))
+  ends = end_places(chart, layout, entries, others)
+  rows = List.filled_by(rows.size, i => {
+    :position(some(receiver), some(square)) = entries[i] else panic("its row has no problem")
+    other = lowest_fouled(ends, receiver, square) else return rows[i]
+    :problem(:refused(:too_close_to(other)))
+  })
+
+  if rows.any(is_problem) { return Preview { rows, coming_aboard, outcome: none } }
+  Preview { rows, coming_aboard, outcome: plan_at(chart, ends) }
+}
+
+// What a row has to say, apart from spacing.
+spec fn tells_of(row: Row, chart: Chart, layout: Plan, entries: [Entry], i: Int) -> Bool {
+  require 0 <= i < entries.size
+
+  :position(named, place) = entries[i] else return row == :problem(:unreadable)
+  receiver = named else return row == :problem(:no_such_receiver)
+  if any earlier in 0..i { entries[earlier].gives(receiver) } {
+    return row == :problem(:repeated(receiver))
+  }
+
+  to = place else return row == :problem(:refused(:off_chart))
+  if chart.obstacle(to) is some(obstacle) { return row == :problem(:refused(:on(obstacle))) }
+  from = layout.mooring(receiver) else return row == :from_boat
+  row is :moves(meters) and is_nearest_meter(meters, from, to)
+}
+
+spec fn is_nearest_meter(meters: Int, a: Square, b: Square) -> Bool {
+  (east, south) = (25 * (a.x - b.x), 25 * (a.y - b.y))
+  (low, high) = (max(2 * meters - 1, 0), 2 * meters + 1)
+  meters >= 0 and low * low <= 4 * (east * east + south * south) < high * high
+}
+
+// Each entry puts a receiver of its own on good ground.
+spec fn is_spacing_judged(chart: Chart, entries: [Entry]) -> Bool {
+  every i, entry in entries {
+    entry is :position(some(receiver), some(square))
+      and chart.obstacle(square) is none
+      and every earlier in 0..i { not entries[earlier].gives(receiver) }
+  }
+}
+
+// Whether a receiver at a square would be too close to where another would end up.
+spec fn fouls(
+  layout: Plan,
+  entries: [Entry],
+  others: Others,
+  receiver: Receiver,
+  square: Square,
+  other: Receiver,
+) -> Bool {
+  other != receiver and any there: Square {
+    ends_up_at(layout, entries, others, other, there) and would_foul(there, square)
+  }
+}
+
+spec fn ends_up_at(
+  layout: Plan,
+  entries: [Entry],
+  others: Others,
+  receiver: Receiver,
+  square: Square,
+) -> Bool {
+  entries.has(:position(receiver, square))
+    or (others == :stay and not is_listed(entries, receiver) and layout.mooring(receiver) == square)
+}
+
+pub proof fn a_plan_reads_back_over_any_other(
+  chart: Chart,
+  copied: Plan,
+  layout: Plan,
+  entries: [Entry],
+) {
+  require copied.is_safe(chart) and layout.is_safe(chart) and entries.size > 0
+  require entries == copied.moored().map(it => Entry.position(it.receiver, it.square))
+  claim Preview.of(chart, layout, entries, :come_aboard).outcome == copied
+
+  moored = copied.moored()
+  prove every i, it in moored {
+    copied.mooring(it.receiver) == it.square and entries[i] == :position(it.receiver, it.square)
+  }
+
+  prove every j in 0..moored.size {
+    every i in 0..j { moored[i].receiver < moored[j].receiver }
+  }
+
+  prove is_spacing_judged(chart, entries)
+  prove every receiver: Receiver {
+    every square: Square {
+      entries.has(:position(receiver, square)) == moored.has(Mooring { receiver, square })
     }
   }
 
-  Preview {
-    rows,
-    coming_aboard,
-    outcome: if rows.any(is_problem) { none } else { Plan.of(chart, wanted) },
+  prove every receiver: Receiver {
+    every square: Square {
+      ends_up_at(layout, entries, :come_aboard, receiver, square)
+        == (copied.mooring(receiver) == square)
+    }
   }
+
+  preview = Preview.of(chart, layout, entries, :come_aboard)
+  prove every row in preview.rows { row is not :problem(_) }
+  next = preview.outcome else return
+  prove every receiver: Receiver { next.mooring(receiver) == copied.mooring(receiver) }
+  plan.plans_with_the_same_moorings_are_equal(next, copied)
 }
 
 pub fn is_problem(row: Row) -> Bool { row is :problem(_) }
@@ -69,6 +180,9 @@ pub fn is_problem(row: Row) -> Bool { row is :problem(_) }
 fn is_listed(entries: [Entry], receiver: Receiver) -> Bool { entries.any(it => it.gives(receiver)) }
 
 fn rows_before_spacing(chart: Chart, layout: Plan, entries: [Entry]) -> List<Row> {
+  claim result.size == entries.size
+  claim every i, row in result { tells_of(row, chart, layout, entries, i) }
+
   // Looking back from each entry would take too long in a megabyte of them.
   firsts = List.filled_by(receiver_count, i => entries.find_where(it => it.gives(i + 1)))
   List.filled_by(entries.size, i => match entries[i] {
@@ -86,13 +200,78 @@ fn row_for(chart: Chart, from: Square?, place: Square?) -> Row {
 }
 
 fn meters_between(a: Square, b: Square) -> Int {
+  claim is_nearest_meter(result, a, b)
+
   (across, down) = ((a.x - b.x) * square_meters, (a.y - b.y) * square_meters)
   ((4 * (across * across + down * down)).isqrt() + 1) / 2
 }
 
-fn lowest_fouled(wanted: [Mooring], mooring: Mooring) -> Receiver? {
-  wanted
-    .filter(it => it.receiver != mooring.receiver and are_too_close(it.square, mooring.square))
-    .map(it => it.receiver)
-    .min()
+fn unlisted(layout: Plan, entries: [Entry]) -> List<Receiver> {
+  claim result.size <= receiver_count
+  claim every it: Receiver {
+    result.has(it) == (layout.mooring(it) is not none and not is_listed(entries, it))
+  }
+
+  var found = List<Receiver>()
+  for receiver in 1..receiver_count + 1 {
+    invariant found.size < receiver
+
+    if layout.mooring(receiver) is not none and not is_listed(entries, receiver) {
+      found.push(receiver)
+    }
+  }
+
+  found
+}
+
+// Where each receiver would end up, beginning with receiver 1.
+fn end_places(chart: Chart, layout: Plan, entries: [Entry], others: Others) -> List<Square?> {
+  proved require is_spacing_judged(chart, entries)
+
+  claim result.size == receiver_count
+  claim every receiver: Receiver {
+    every square: Square {
+      (result[receiver - 1] == square) == ends_up_at(layout, entries, others, receiver, square)
+    }
+  }
+
+  List.filled_by(receiver_count, i => {
+    if entries.first_where(it => it.gives(i + 1)) is some(:position(_, place)) { return place }
+    if others == :stay { layout.mooring(i + 1) } else { none }
+  })
+}
+
+fn lowest_fouled(ends: [Square?], receiver: Receiver, square: Square) -> Receiver? {
+  for other in 1..receiver_count + 1 {
+    if other != receiver and ends[other - 1] is some(there) and are_too_close(there, square) {
+      return other
+    }
+  }
+
+  none
+}
+
+fn plan_at(chart: Chart, ends: [Square?]) -> Plan {
+  proved require ends.size == receiver_count
+  proved require every i, end in ends {
+    if end is some(square) {
+      chart.obstacle(square) is none and every j in 0..i {
+        if ends[j] is some(there) { not would_foul(there, square) }
+      }
+    }
+  }
+
+  claim result.is_safe(chart)
+  claim every receiver: Receiver { result.mooring(receiver) == ends[receiver - 1] }
+
+  var next = Plan()
+  for receiver in 1..receiver_count + 1 {
+    invariant every it: Receiver {
+      next.mooring(it) == if it < receiver { ends[it - 1] } else { none }
+    }
+
+    if ends[receiver - 1] is some(square) { _ = next.moor(chart, receiver, square) }
+  }
+
+  next
 }

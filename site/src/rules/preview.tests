@@ -18,7 +18,7 @@ fn at(receiver: Int, x: Int, y: Int = 50) -> Entry {
   :position(Receiver.of(receiver), square_at(x, y))
 }
 
-fn fouls(other: Receiver) -> Row { :problem(:refused(:too_close_to(other))) }
+fn too_close(other: Receiver) -> Row { :problem(:refused(:too_close_to(other))) }
 
 test "each entry gives the first of its problems, and then spacing isn't judged" {
   chart = strips()
@@ -62,8 +62,8 @@ test "each entry that's too close names the lowest mooring, listed or not, that 
   layout = plan_of(chart, [(80, 50), (43, 50)])
   entries = [at(9, 37), at(5, 40), at(7, 38), at(1, 90), at(8, 80)]
   expect Preview.of(chart, layout, entries, :stay).rows
-    == [fouls(5), fouls(2), fouls(5), :moves(250), :from_boat]
-  expect Preview.of(chart, layout, entries, :come_aboard).rows[1] == fouls(7)
+    == [too_close(5), too_close(2), too_close(5), :moves(250), :from_boat]
+  expect Preview.of(chart, layout, entries, :come_aboard).rows[1] == too_close(7)
 }
 
 test "no entries can't be used, even to bring the others aboard" {

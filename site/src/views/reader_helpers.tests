@@ -3,7 +3,10 @@ import test_tabs { BrowserTab, css, wait }
 
 pub const box = "A list of positions, or GPX"
 pub const use_them = "Use these positions"
-pub const example: List<(Int, Int, Int)> = [(1, 214, 59), (2, 222, 102), (3, 206, 125), (4, 260, 61)]
+
+pub const example: List<(Int, Int, Int)> = [
+  (1, 214, 59), (2, 222, 102), (3, 206, 125), (4, 260, 61),
+]
 
 pub fn enter(tab: BrowserTab, lines: [Str]) {
   tab.click("Read positions")
