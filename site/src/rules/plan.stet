@@ -174,14 +174,7 @@ pub proof fn a_plan_is_rebuilt_from_its_moorings(chart: Chart, plan: Plan) {
   }
 
   prove every receiver: Receiver { rebuilt.mooring(receiver) == plan.mooring(receiver) }
-  plans_with_the_same_moorings_are_equal(rebuilt, plan)
-}
-
-pub proof fn plans_with_the_same_moorings_are_equal(a: Plan, b: Plan) {
-  require every receiver: Receiver { a.mooring(receiver) == b.mooring(receiver) }
-  claim a == b
-
-  prove every i in 0..receiver_count { a.moorings[i] == b.moorings[i] } by {
-    prove a.mooring(i + 1) == b.mooring(i + 1)
+  prove every i in 0..receiver_count { rebuilt.moorings[i] == plan.moorings[i] } by {
+    prove rebuilt.mooring(i + 1) == plan.mooring(i + 1)
   }
 }

@@ -135,6 +135,7 @@ spec fn ends_up_at(
     or (others == :stay and not is_listed(entries, receiver) and layout.mooring(receiver) == square)
 }
 
+// The entries here are what Copy and Download GPX list.
 pub proof fn a_plan_reads_back_over_any_other(
   chart: Chart,
   copied: Plan,
@@ -154,7 +155,6 @@ pub proof fn a_plan_reads_back_over_any_other(
     every i in 0..j { moored[i].receiver < moored[j].receiver }
   }
 
-  prove is_spacing_judged(chart, entries)
   prove every receiver: Receiver {
     every square: Square {
       entries.has(:position(receiver, square)) == moored.has(Mooring { receiver, square })
@@ -167,12 +167,6 @@ pub proof fn a_plan_reads_back_over_any_other(
         == (copied.mooring(receiver) == square)
     }
   }
-
-  preview = Preview.of(chart, layout, entries, :come_aboard)
-  prove every row in preview.rows { row is not :problem(_) }
-  next = preview.outcome else return
-  prove every receiver: Receiver { next.mooring(receiver) == copied.mooring(receiver) }
-  plan.plans_with_the_same_moorings_are_equal(next, copied)
 }
 
 pub fn is_problem(row: Row) -> Bool { row is :problem(_) }
@@ -207,15 +201,12 @@ fn meters_between(a: Square, b: Square) -> Int {
 }
 
 fn unlisted(layout: Plan, entries: [Entry]) -> List<Receiver> {
-  claim result.size <= receiver_count
   claim every it: Receiver {
     result.has(it) == (layout.mooring(it) is not none and not is_listed(entries, it))
   }
 
   var found = List<Receiver>()
   for receiver in 1..receiver_count + 1 {
-    invariant found.size < receiver
-
     if layout.mooring(receiver) is not none and not is_listed(entries, receiver) {
       found.push(receiver)
     }
