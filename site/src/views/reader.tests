@@ -317,3 +317,15 @@ test "case 8: on a phone, the box, all 14 rows and the button can be reached" {
   tab.tap(use_them)
   expect shown_plan(tab) == numbered(double_gate)
 }
+
+test "a megabyte of entries has a row for each, down to the last" {
+  set_time_limit(120s)
+  tab = open_tab("/")
+  tab.click("Read positions")
+  open_file(tab, "log.txt", "R07 48.0240 -12.2605\n".repeat(47_619))
+  expect findings(tab) == ["47,618 entries have a problem, so none can be used."]
+  expect rows(tab)[0] == "1 7 Comes from the boat."
+  tab.scroll_by(css(".rows"), 0.0, 10_000_000.0)
+  wait(100ms)
+  expect rows(tab).last() == "47619 7 An earlier entry gave receiver 7."
+}
