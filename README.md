@@ -70,8 +70,8 @@ read.
 
 **GPX** is text that begins with `<`. Each waypoint named like `R07` or `r7` is an entry, and the
 others are skipped and counted. Tracks, routes and extensions are ignored. It's refused whole if
-it's cut short or malformed, which includes a waypoint that's out of place or has two names, and a
-DOCTYPE with declarations of its own.
+it's cut short or malformed, which includes a waypoint that's out of place or has two names, text
+between the waypoints, and a DOCTYPE with declarations of its own.
 
 **The preview** follows the text and the current plan, and has a row for each entry. That says how
 far the receiver would move, or that it comes from the boat, or else gives the first of these: it
@@ -136,10 +136,24 @@ These hold in that model for any chart, plan, weather and tide.
 - **The boat's list has each mooring once, in order,** with its depth at low water, and a latitude
   and a longitude that are each within a meter of it on a flat chart (positions.stet). The proof
   stops at the numbers, before they're written out.
+- **Each row of the preview is true** (preview.stet). It gives its entry's first problem, or the
+  lowest-numbered mooring that it would foul, or else its move to the nearest meter. The entries can
+  be used exactly when there's at least one and none has a problem. These claims begin at each
+  entry's receiver and square. Getting those from the text, and the rows' words, are only tested.
+- **Reading uses the whole list, or does nothing.** Every entry ends up in its square, the others
+  stay or come aboard as the preview names them, and no mooring is left where a drop would be
+  refused. The page asks to save at most once, and only the plan that its button was given
+  (preview.stet, planner.stet). That the button is given the previewed plan is only tested.
+- **A plan's own entries give exactly that plan,** over any other, with the others brought aboard
+  (preview.stet). That the text of Copy and Download GPX gives those entries is only tested, in
+  every row and column of the chart.
+- **Every line of a list has an entry,** unless it's blank or is taken for the heading (list.stet).
+  Splitting the text into lines, and knowing the heading, are only tested.
 
-Rebuilding a saved plan, working out what's heard, and finding whether a gate is closed and which
-are its weak links always finish, and never panic. The other claims are about calls that return. So
-it's only tested that choosing the fish's course and smoothing it always finish.
+Rebuilding a saved plan, previewing entries, working out what's heard, and finding whether a gate is
+closed and which are its weak links always finish, and never panic. The other claims are about calls
+that return. So it's only tested that reading text, choosing the fish's course and smoothing it
+always finish.
 
 ## What's checked as the page runs
 
@@ -165,17 +179,24 @@ step of the smoothing is checked too, and is skipped if it would leave unheard w
 - The text of the positions: the table, the copy and the GPX file. A whole file is compared line by
   line, and the printed positions are within 2 m in every row and column. No chart plotter has been
   tried.
+- Reading names, angles and GPX, counting the waypoints that are skipped, and finding the square that
+  holds a position. No file from a real plotter has been tried.
+- That the preview and its sentence follow the text and another tab, that keys in the box leave the
+  chart alone, and that using it is one step to undo.
+- The preview and the chart's names on a phone, which is Chromium's emulated one.
 - The estuary itself: that a fish can't leave by the top or bottom edge, that the tide opens the
   Wade, and that fourteen receivers are enough.
 
 ## The code
 
 In site/src, rules/ has the model and its proofs, estuary/ invents the chart, drawing/ turns squares
-into SVG paths, and views/ has the markup. The page's state is in planner.stet (the plan),
-hand.stet (a receiver being moved), fish.stet, losses.stet and outlook.stet.
+into SVG paths, reading/ turns a list or GPX into entries, and views/ has the markup. The page's
+state is in planner.stet (the plan), hand.stet (a receiver being moved), fish.stet, losses.stet and
+outlook.stet. reading/xml.stet is there because this copy of Stet has no XML library.
 
-The page uses Stet's look, icons, zoomable, data_table, undo, dialog, toasts, tooltips and
-shortcuts. It leaves out tabs, since the verdict, the tiles and the weak links are read together.
+The page uses Stet's look, icons, zoomable, data_table, undo, dialog, toasts, tooltips, shortcuts
+and the file button from uploads, whose queue it doesn't need, as nothing is sent. It leaves out
+tabs, since the verdict, the tiles and the weak links are read together.
 extra/gestures tells a click on the chart from a pan. It's made to move a whole picture, so buoys are
 dragged by plain pointer handlers. Zoomable would take over a finger that's dragging one, so it
 doesn't hear a pinch that begins on a buoy, and views/board.stet applies that to its zoom.
