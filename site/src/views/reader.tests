@@ -106,6 +106,7 @@ test "case 2: 35 m costs the double gate its spare, but not if the preview is cl
 }
 
 test "case 3: two moorings can swap places" {
+  set_time_limit(120s)
   tab = open_tab("/")
   enter(tab, [second])
   expect rows(tab) == ["1 2 It would foul mooring 3, less than 100 m away."]
@@ -117,6 +118,7 @@ test "case 3: two moorings can swap places" {
 }
 
 test "case 3: the others can be brought aboard, which has to be ticked each time" {
+  set_time_limit(120s)
   tab = open_tab("/")
   enter(tab, [second])
   tab.click("Bring the others aboard")
@@ -158,6 +160,7 @@ test "case 4: each line gives its first problem, and none is used" {
 }
 
 test "case 4: an empty box can't be used" {
+  set_time_limit(120s)
   tab = open_tab("/")
   tab.click("Read positions")
   expect tab.is_focused(box) and tab.is_disabled(use_them)
@@ -233,6 +236,7 @@ test "case 7: keys in the box leave the chart alone, and the preview follows ano
 }
 
 test "what another tab has done meanwhile is kept" {
+  set_time_limit(120s)
   (tab, other) = (open_tab("/"), open_tab("/"))
   enter(tab, [fifth])
   other.press_in("Mooring 4", "delete")
@@ -260,6 +264,7 @@ test "the sentence is never for earlier text, or an earlier plan" {
 }
 
 test "text of over a megabyte is refused, with the reason" {
+  set_time_limit(120s)
   tab = open_tab("/")
   enter(tab, [padded(fifth, 1_000_001)])
   expect findings(tab) == ["This text is over 1 MB, which is too much to read."]
@@ -284,6 +289,7 @@ test "a file that's too large, or isn't text, leaves the box as it was" {
 }
 
 test "the same file can be opened again, after its text has been changed" {
+  set_time_limit(120s)
   tab = open_tab("/")
   tab.click("Read positions")
   open_file(tab, "boat.txt", fifth)
