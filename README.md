@@ -22,14 +22,15 @@ in Stet. Stet's pages are experimental, and this one has been tried only in Chro
   the second does nothing until that's put down. On a phone the chart's names are larger, and the
   minor ones show only once it's zoomed in.
 - **Change the weather and the tide.** A grid of tiles grades the plan in all 27 combinations.
+- **Press Ranges** to plan with the ranges that you measured (below).
 - **Look for amber buoys.** Losing any one of those would open the gate. Choose one under "If one
   receiver is lost" to see the gap.
 - **Press Positions** to copy out the latitudes and longitudes, or to download them as GPX.
 - **Press Read positions** to enter where the moorings really went, or to reopen a plan (below).
 
 The plan is saved in the browser, where it outlasts a crash, and each change can be undone. The
-weather, the tide and the undo history start afresh at a reload. Fourteen receivers are enough to
-close the gate in all 27 conditions with any one of them lost.
+weather, the tide and the undo history start afresh at a reload. With the usual ranges, fourteen
+receivers are enough to close the gate in all 27 conditions with any one of them lost.
 
 A first visit begins with four example moorings. If the save is damaged, a notice above the chart
 says so until the next change replaces it:
@@ -47,6 +48,29 @@ writes nothing. A second entry for one receiver is still damage, even if it's in
 The save is in Stet's `:unsent` area. Until there's one, the page reads any plan that an earlier
 version left in `:local`, which it never changes. Clearing the site's data brings back the example,
 even in a tab that's open.
+
+## Ranges
+
+The usual ranges are 500 m in calm weather, 400 m in choppy and 300 m in rough. "Ranges" opens a box
+for each. "Usual ranges" only fills the boxes, and nothing changes until "Use these ranges".
+
+- A range is a whole number of meters from 50 to 800, written in figures with no unit or decimals.
+- **Worse weather can't have a longer range,** though it can have the same one. Otherwise it could
+  close an open gate, which the page promises that it never does. This is a question for the owner,
+  since the request for ranges didn't mention their order.
+- Figures that can't be used are refused with the first reason, and all three ranges stay.
+- The ranges are saved apart from the plan, in `:unsent` too, and another tab follows them. Boxes
+  that are open there keep what's in them.
+- If the saved ranges can't be read, or would be refused, the usual ones apply, even in a tab that's
+  open. A notice says so until some are used.
+- Changing them isn't a move. It leaves the weather, the tide and the undo history alone, and no
+  change to the plan touches them.
+
+These always hold:
+
+- Every verdict on the page is for the ranges that it shows.
+- Changing the ranges never moves a mooring, or loses a saved plan.
+- With the usual ranges, every answer is what it was before they could be changed.
 
 ## Reading positions
 
@@ -93,8 +117,8 @@ change, which is saved and undone like a move. These always hold:
 
 The chart is 8 km by 5.5 km, in squares of 25 m. The river is its west edge and the sea its east.
 
-- A receiver hears for 500 m in calm weather, 400 m in choppy and 300 m in rough. It hears a square
-  if all of that is in range, and the line to its middle touches no square that's dry at this tide.
+- A receiver hears for the chosen weather's range. It hears a square if all of that is in range, and
+  the line to its middle touches no square that's dry at this tide.
 - The tide runs from 0 to 4 m in steps of half a meter, and stands still while a fish swims. So a
   fish that waits for the tide partway isn't considered, and nor is a tide between two steps.
 - A fish needs half a meter of water. It can pass through a gap of one square, but not between two
