@@ -5,7 +5,7 @@ import ./losses
 import ./planner
 import ./rules/gate { Gate }
 
-pub live shown_gate = Gate(planner.chart, hand.previewed, planner.chosen)
+pub live shown_gate = Gate(planner.chart, hand.previewed, planner.ranges_in_use, planner.chosen)
 
 // The fish's way out, or none if the gate is closed.
 pub live escape = thread_past(@shown_gate, losses.lost)

@@ -39,11 +39,12 @@ const slalom: List<(Int, Int)> = [
 
 test "the drawn thread keeps to deep enough water that no receiver hears" {
   set_time_limit(120s)
-  (weather, tide) = each((Weather.calm, 150), (Weather.choppy, 400), (Weather.rough, 0))
+  (weather, range, tide) =
+    each((Weather.calm, 500, 150), (Weather.choppy, 400, 400), (Weather.rough, 300, 0))
   tab = open_with(slalom)
   set_weather(tab, weather.label)
   tab.type("Tide", "{tide}")
-  expect_unheard(tab, slalom, range: weather.range, tide: tide)
+  expect_unheard(tab, slalom, range: range, tide: tide)
 }
 
 test "the thread goes through a lost receiver's water, and keeps out of the others'" {

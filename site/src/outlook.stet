@@ -51,7 +51,7 @@ pub helper grading(layout: Plan, is_paused: Bool = false) {
     for trial in all_conditions {
       if @tried.has(trial) { continue }
       await sleep(10ms)
-      @tried[trial] = grade_of(Gate(planner.chart, @tried_plan, trial))
+      @tried[trial] = grade_of(Gate(planner.chart, @tried_plan, planner.ranges_in_use, trial))
     }
   }
 }

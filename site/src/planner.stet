@@ -7,6 +7,7 @@ import ./rules/entry { Entry }
 import ./rules/grid { Square }
 import ./rules/plan { Plan, Receiver, Refusal }
 import ./rules/preview { Others, Preview }
+import ./rules/ranges { usual_ranges }
 import ./rules/saving { SavedMooring }
 
 // A first visit begins with a gate that's nearly closed, so that there's something to mend.
@@ -18,6 +19,7 @@ const example: List<SavedMooring> = [
 ]
 
 pub live chart = estuary.sturry()
+pub live ranges_in_use = usual_ranges
 pub var chosen = Conditions { weather: :calm, tide: 50 }
 var history = undo.History<Plan>.new()
 

@@ -3,10 +3,10 @@
 // In meters. A receiver of this kind hears for some hundreds.
 pub type Range = Int where 0 <= it <= 2000
 
-pub table Weather | label: Str | range: Range {
-  calm            | "Calm"     | 500
-  choppy          | "Choppy"   | 400
-  rough           | "Rough"    | 300
+pub table Weather | label: Str {
+  calm            | "Calm"
+  choppy          | "Choppy"
+  rough           | "Rough"
 }
 
 pub const high_water = 400

@@ -1,9 +1,10 @@
 // Decides whether a plan's gate is closed, and which receivers it can't do without.
 import ./chart { Chart }
-import ./conditions { Conditions }
+import ./conditions { Conditions, Range }
 import ./course { wary_course }
 import ./grid { Grid, Square, are_within }
 import ./plan { Mooring, Plan, Receiver }
+import ./ranges { Ranges }
 import ./route { find_route, is_river, is_route, is_sea }
 import ./sound { earshot, hears }
 
@@ -14,6 +15,7 @@ pub data Listener { mooring: Mooring, heard: List<Square> }
 pub type Gate {
   chart: Chart,
   pub readonly plan: Plan,
+  pub readonly ranges: Ranges,
   pub readonly conditions: Conditions,
   pub readonly listeners: List<Listener>,
   can_swim: Grid<Bool>,
@@ -29,15 +31,21 @@ pub type Gate {
   }
   claim every listener in @listeners {
     every to: Square {
-      listener.heard.has(to)
-        == hears(@chart, @conditions.tide, @conditions.weather.range, listener.mooring.square, to)
+      listener.heard.has(to) == hears(
+        @chart,
+        @conditions.tide,
+        @ranges.in_weather(@conditions.weather),
+        listener.mooring.square,
+        to,
+      )
     }
   }
 
-pub fn Gate.new(chart: Chart, plan: Plan, conditions: Conditions) -> Gate {
+pub fn Gate.new(chart: Chart, plan: Plan, ranges: Ranges, conditions: Conditions) -> Gate {
   claim never panics
   claim terminates
-  claim identical(result.chart, chart) and result.plan == plan and result.conditions == conditions
+  claim identical(result.chart, chart) and result.plan == plan
+  claim result.ranges == ranges and result.conditions == conditions
 
   Conditions { weather, tide } = conditions
   moored = plan.moored()
@@ -48,21 +56,24 @@ pub fn Gate.new(chart: Chart, plan: Plan, conditions: Conditions) -> Gate {
   Gate {
     chart,
     plan,
+    ranges,
     conditions,
     listeners: moored.map(mooring => Listener {
       mooring,
-      heard: earshot(chart, tide, weather.range, mooring.square),
+      heard: earshot(chart, tide, ranges.in_weather(weather), mooring.square),
     }),
     can_swim: Grid.filled_by(square => chart.can_swim(square, tide)),
   }
 }
 
+pub fn Gate.range(self) -> Range { @ranges.in_weather(@conditions.weather) }
+
 // A fish can be in this square, and no receiver hears it there, except perhaps the one that's lost.
 pub spec fn Gate.is_unheard(self, lost: Receiver?, square: Square) -> Bool {
-  Conditions { weather, tide } = @conditions
+  tide = @conditions.tide
   @chart.can_swim(square, tide) and every receiver: Receiver {
     if receiver != lost and @plan.mooring(receiver) is some(mooring) {
-      not hears(@chart, tide, weather.range, mooring, square)
+      not hears(@chart, tide, @range(), mooring, square)
     }
   }
 }
@@ -163,9 +174,21 @@ proof fn one_aboard_is_not_missed(gate: Gate, receiver: Receiver) {
 }
 
 // Shrinking the range never improves coverage: whatever was unheard stays unheard.
+pub proof fn a_shorter_range_never_helps(long: Gate, short: Gate, lost: Receiver?) {
+  require identical(long.chart, short.chart) and long.plan == short.plan
+  require long.conditions.tide == short.conditions.tide
+  require short.range() <= long.range()
+  claim every square: Square {
+    if long.is_unheard(lost, square) { short.is_unheard(lost, square) }
+  }
+
+  claim if long.has_unheard_route(lost) { short.has_unheard_route(lost) }
+}
+
+// Nor does worse weather, whatever ranges are in use.
 pub proof fn worse_weather_never_helps(fair: Gate, foul: Gate, lost: Receiver?) {
   require identical(fair.chart, foul.chart) and fair.plan == foul.plan
-  require fair.conditions.tide == foul.conditions.tide
+  require fair.ranges == foul.ranges and fair.conditions.tide == foul.conditions.tide
   require Int(fair.conditions.weather) <= Int(foul.conditions.weather)
   claim every square: Square {
     if fair.is_unheard(lost, square) { foul.is_unheard(lost, square) }

@@ -1,5 +1,6 @@
 import ./conditions { Tide, Weather }
 import ./helpers { chart_of, deep, plan_of, rock }
+import ./ranges { usual_ranges }
 
 // A straight channel of 31 rows, with a flat of 20 rows along its south side that dries by 2 m.
 fn canal() -> Chart {
@@ -10,9 +11,14 @@ fn canal() -> Chart {
   })
 }
 
-fn strength_of(places: [(Int, Int)], weather: Weather, tide: Tide) -> Strength {
+fn strength_of(
+  places: [(Int, Int)],
+  weather: Weather,
+  tide: Tide,
+  ranges: Ranges = usual_ranges,
+) -> Strength {
   estuary = canal()
-  Gate(estuary, plan_of(estuary, places), Conditions { weather, tide }).strength()
+  Gate(estuary, plan_of(estuary, places), ranges, Conditions { weather, tide }).strength()
 }
 
 test "a gate with no receivers is open" { expect strength_of([], :calm, 0) == :open }
@@ -20,6 +26,19 @@ test "a gate with no receivers is open" { expect strength_of([], :calm, 0) == :o
 test "rough weather opens a gate that calm weather closes" {
   expect strength_of([(50, 115)], :calm, 0) == :closed([1])
   expect strength_of([(50, 115)], :rough, 0) == :open
+}
+
+test "each weather has its own range, to the meter" {
+  // The farthest corners of the squares beside the banks are 387.7 m away.
+  for (ranges, closed_in) in [
+    (Ranges { calm: 387, choppy: 387, rough: 387 }, 0),
+    (Ranges { calm: 388, choppy: 387, rough: 50 }, 1),
+    (Ranges { calm: 800, choppy: 388, rough: 387 }, 2),
+    (Ranges { calm: 388, choppy: 388, rough: 388 }, 3),
+  ] {
+    expect Weather.all.filter(it => strength_of([(50, 115)], it, 0, ranges: ranges) != :open)
+      == Weather.all[..closed_in]
+  }
 }
 
 test "the tide opens a gate once there's half a meter over the flat" {
@@ -45,6 +64,10 @@ test "a fish slips behind an island, though the receiver's circle spans the chan
     deep
   })
 
-  gate = Gate(estuary, plan_of(estuary, [(50, 115)]), Conditions { weather: :calm, tide: 0 })
+  gate = Gate(estuary, plan_of(estuary, [(50, 115)]), usual_ranges, Conditions {
+    weather: :calm,
+    tide: 0,
+  })
+
   expect not gate.is_closed()
 }

@@ -49,11 +49,11 @@ test "a rock hides exactly the squares whose line touches it" {
 }
 
 test "a receiver hears every square that's wholly in range and isn't behind a rock" {
-  range = each(300, 400, 500)
+  range = each(50, 263, 300, 400, 500, 800)
   rocks = [beside(4, 1), beside(-7, -7), beside(0, 9)]
   heard =
     Set.of(earshot(chart_of(it => if rocks.has(it) { rock } else { deep }), 0, range, mooring))
-  for to in grid.squares_around(mooring, 22) {
+  for to in grid.squares_around(mooring, 34) {
     is_near = [(-0.5, -0.5), (-0.5, 0.5), (0.5, -0.5), (0.5, 0.5)].all(((dx, dy)) => {
       (east, south) = (F64(to.x - mooring.x) + dx, F64(to.y - mooring.y) + dy)
       25.0 * (east * east + south * south).sqrt() <= F64(range)

@@ -13,7 +13,7 @@ pub view Controls() {
         >
           <span>{weather.label}</span>
           " "
-          <small>"hears {weather.range} m"</small>
+          <small>"hears {planner.ranges_in_use.in_weather(weather)} m"</small>
         </button>
       }
     </div>

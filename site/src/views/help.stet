@@ -2,13 +2,15 @@
 import widgets/dialog
 import widgets/shortcuts
 import ../commands
+import ../planner
 import ../rules/chart { mooring_depth, swimming_depth }
-import ../rules/conditions { Weather }
 import ../rules/grid { square_meters }
 import ../rules/plan { least_spacing }
 import ../words
 
 pub view Help(on.close) {
+  live ranges = planner.ranges_in_use
+
   <dialog.Dialog aria-label="How it works" style.width="38rem" on.close={on.close()}>
     <h2>"How it works"</h2>
     <p>
@@ -17,7 +19,7 @@ pub view Help(on.close) {
     </p>
     <p>
       <strong>"The sound. "</strong>
-      "A receiver hears for {Weather.calm.range} m in calm weather and {Weather.rough.range} m in "
+      "A receiver hears for {@ranges.calm} m in calm weather and {@ranges.rough} m in "
       "rough. Land blocks it, and so does a flat until the tide covers it. The chart is worked in "
       "{square_meters} m squares, and one is heard only if all of it is in range."
     </p>

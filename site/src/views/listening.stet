@@ -11,7 +11,7 @@ import ../rules/grid { columns, rows, square_meters }
 pub view Glows() {
   <svg viewBox="0 0 {columns} {rows}" aria-hidden="true">
     for listener in fish.shown_gate.listeners key listener.mooring.receiver {
-      <Glow listener={listener} range={fish.shown_gate.conditions.weather.range}/>
+      <Glow listener={listener} range={fish.shown_gate.range()}/>
     }
   </svg>
 }
