@@ -77,7 +77,8 @@ test "the Scutes cast a shadow in a receiver's glow" {
 test "the help gives the model's figures, and closes" {
   tab = open_tab("/")
   tab.click("How it works")
-  expect tab.has_text(css("dialog"), "500 m in calm weather and 300 m in rough")
+  expect tab.has_text(css("dialog"), "500 m in calm weather, 400 m in choppy and 300 m in rough")
+  expect tab.has_text(css("dialog"), "With the usual ranges, fourteen are enough.")
   expect tab.has_text(css("dialog"), "It needs 0.5 m of water")
   expect tab.has_text(css("dialog"), "They need at least 0.5 m of water at the lowest tide")
   expect tab.has_text(css("dialog"), "closed at every step can still have a gap between two")

@@ -5,6 +5,7 @@ import ./planner
 import ./rules/conditions { Conditions, Weather, tides }
 import ./rules/gate { Gate }
 import ./rules/plan { Plan, Receiver }
+import ./rules/ranges { usual_ranges }
 
 const all_conditions =
   Weather.all.flat_map(weather => tides.map(tide => Conditions { weather, tide }))
@@ -20,11 +21,14 @@ pub live grades = @current.grades
 pub live summary = @current.summary
 
 pub helper grading(layout: Plan, is_paused: Bool = false) {
-  // The grades are kept with the plan that they're for, so that an older plan's are never shown.
-  var tried_plan = Plan()
+  live wanted = (layout, planner.ranges_in_use)
+
+  // The grades are kept with the plan and the ranges that they're for, so that older ones are never
+  // shown.
+  var tried_for = (Plan(), usual_ranges)
   var tried = Map<Conditions, Grade>()
 
-  pub live grades = if @tried_plan == layout { @tried } else { Map<Conditions, Grade>() }
+  pub live grades = if @tried_for == @wanted { @tried } else { Map<Conditions, Grade>() }
 
   pub live summary = {
     total = all_conditions.size
@@ -45,13 +49,14 @@ pub helper grading(layout: Plan, is_paused: Bool = false) {
 
   task try_each {
     run while not is_paused
-    restart on layout
+    restart on @wanted
 
-    if @tried_plan != layout { (@tried_plan, @tried) = (layout, Map()) }
+    if @tried_for != @wanted { (@tried_for, @tried) = (@wanted, Map()) }
+    (tried_plan, tried_ranges) = @tried_for
     for trial in all_conditions {
       if @tried.has(trial) { continue }
       await sleep(10ms)
-      @tried[trial] = grade_of(Gate(planner.chart, @tried_plan, planner.ranges_in_use, trial))
+      @tried[trial] = grade_of(Gate(planner.chart, tried_plan, tried_ranges, trial))
     }
   }
 }

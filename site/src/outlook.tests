@@ -1,9 +1,7 @@
 import test_tabs { BrowserTab, css, wait }
-import ./page_helpers { double_gate, open_with, verdict }
+import ./page_helpers { double_gate, open_with, shown_summary, store_ranges, verdict }
 
 with test_tabs
-
-fn shown_summary(tab: BrowserTab) -> Text { tab.texts(css(".outlook p")).join("") }
 
 // A row for each weather and a letter for each tide: o for open, f for fragile and s for sturdy.
 fn shown_tiles(tab: BrowserTab) -> List<Text> {
@@ -76,4 +74,31 @@ test "a change that comes while the tiles are being graded leaves none of the ol
   tab.press_in("Mooring 11", "delete")
   wait(1s)
   expect shown_tiles(tab) == ["sssssoooo", "sssssoooo", "sssssoooo"]
+}
+
+test "new ranges leave none of the old ones' tiles, even if those are still being graded" {
+  set_time_limit(120s)
+  tab = open_with(double_gate)
+  wait(each(100ms, 1s))
+  expect shown_tiles(tab)[0] == "sssssssss"
+  store_ranges(tab, 500, 250, 50)
+  expect tab.count(css(".tile .mark")) == 0 and shown_summary(tab) == "Trying all 27 conditions…"
+  wait(100ms)
+  store_ranges(tab, 250, 250, 250)
+  wait(1s)
+  expect shown_tiles(tab) == ["ooooooooo", "ooooooooo", "ooooooooo"]
+}
+
+test "ranges that come while a receiver is being carried leave none of the old ones' tiles" {
+  set_time_limit(120s)
+  tab = open_with(double_gate)
+  wait(1s)
+  tab.press_in("Mooring 1", "right")
+  expect tab.count(css(".tile .sturdy")) == 27
+  store_ranges(tab, 450, 350, 250)
+  wait(1s)
+  expect tab.count(css(".tile .mark")) == 0 and shown_summary(tab) == "Trying all 27 conditions…"
+  tab.press("escape")
+  wait(1s)
+  expect shown_tiles(tab) == ["sssssssss", "sssssssss", "ooooooooo"]
 }

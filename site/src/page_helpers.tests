@@ -14,6 +14,21 @@ pub fn verdict(tab: BrowserTab) -> Text { tab.texts(css(".verdict h2")).join("")
 
 pub fn set_weather(tab: BrowserTab, label: Str) { tab.click(css(".weathers span", text: label)) }
 
+pub fn shown_summary(tab: BrowserTab) -> Text { tab.texts(css(".outlook p")).join("") }
+
+pub fn notices(tab: BrowserTab) -> List<Text> { tab.texts(css(".damage")) }
+
+// Whether the weather buttons state these ranges.
+pub fn shows_ranges(tab: BrowserTab, calm: Int, choppy: Int, rough: Int) -> Bool {
+  tab.texts(css(".weathers button"))
+    == ["Calm hears {calm} m", "Choppy hears {choppy} m", "Rough hears {rough} m"]
+}
+
+// Saves ranges as another tab would.
+pub fn store_ranges(tab: BrowserTab, calm: Int, choppy: Int, rough: Int) {
+  tab.store(:unsent, "ranges", "\{\"calm\":{calm},\"choppy\":{choppy},\"rough\":{rough}}")
+}
+
 pub fn path_of(tab: BrowserTab, selector: Str) -> Text {
   tab.attribute(css(selector), "d") else panic("there's no such path")
 }

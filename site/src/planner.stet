@@ -1,4 +1,4 @@
-// The chart, the chosen conditions, and the plan, which is saved in the browser.
+// The chart and the chosen conditions, and the plan and the ranges, which are saved in the browser.
 import storage
 import extra/undo
 import ./estuary/estuary
@@ -19,7 +19,6 @@ const example: List<SavedMooring> = [
 ]
 
 pub live chart = estuary.sturry()
-pub live ranges_in_use = usual_ranges
 pub var chosen = Conditions { weather: :calm, tide: 50 }
 var history = undo.History<Plan>.new()
 
@@ -55,6 +54,14 @@ pub live damage: Damage? = {
     none
   }
 }
+
+// The ranges have a slot of their own, so that neither a change to them nor damage can reach the
+// plan or its history.
+live saved_ranges = storage.slot("ranges", usual_ranges, area: :unsent)
+pub live are_ranges_unusable = @saved_ranges.is_unreadable
+
+// A slot keeps its last value if the save is damaged while the page is open.
+pub live ranges_in_use = if @are_ranges_unusable { usual_ranges } else { @saved_ranges.value }
 
 pub live can_undo = @history.can_undo()
 pub live can_redo = @history.can_redo()

@@ -1,6 +1,7 @@
 import test_tabs { BrowserTab, TabStorageArea, css, open_tab }
 import ./page_helpers {
-  double_gate, moorings, numbered, open_on, open_with, save_of, shown_plan, verdict,
+  double_gate, moorings, notices, numbered, open_on, open_with, save_of, shown_plan, shows_ranges,
+  store_ranges, verdict,
 }
 
 with test_tabs
@@ -81,8 +82,6 @@ test "planning goes on when the browser has no room to save" {
   tab.press_in("Mooring 2", "delete")
   expect moorings(tab) == ["1", "3", "4"]
 }
-
-fn notices(tab: BrowserTab) -> List<Text> { tab.texts(css(".damage")) }
 
 test "one bad entry in a save costs only that mooring, and the page says so" {
   set_time_limit(120s)
@@ -221,4 +220,54 @@ test "a shallow entry is damage if it's a receiver's second, or there's no such 
   expect moorings(tab) == ["1", "2", "3"]
   expect notices(tab)
     == ["{shallows_notice} The saved plan was damaged, and 1 mooring couldn't be put back."]
+}
+
+test "saved ranges are stated on the weather buttons and in the help" {
+  tab = open_tab("/")
+  expect shows_ranges(tab, 500, 400, 300) and tab.stored(:unsent, "ranges") is none
+  store_ranges(tab, 800, 351, 50)
+  tab.reload()
+  expect shows_ranges(tab, 800, 351, 50) and notices(tab).is_empty()
+  tab.click("How it works")
+  expect tab.has_text(css("dialog"), "800 m in calm weather, 351 m in choppy and 50 m in rough")
+}
+
+const ranges_notice =
+  "The saved ranges couldn't be used, so the usual ones apply. Press Ranges to enter yours again."
+
+test "saved ranges that can't be used give way to the usual ones, even in a page that's open" {
+  set_time_limit(120s)
+  tab = open_tab("/")
+  for text in [
+    `{"calm":450,"choppy":350,"rough":25`,
+    `{"calm":450,"choppy":350}`,
+    `{"calm":801,"choppy":350,"rough":250}`,
+    `{"calm":450,"choppy":350,"rough":49}`,
+    `{"calm":450,"choppy":350,"rough":250.5}`,
+    `{"calm":450,"choppy":350,"rough":351}`,
+    `{"calm":349,"choppy":350,"rough":250}`,
+    "null",
+    "",
+  ] {
+    store_ranges(tab, 450, 350, 250)
+    expect shows_ranges(tab, 450, 350, 250) and notices(tab).is_empty()
+    tab.store(:unsent, "ranges", text)
+    expect shows_ranges(tab, 500, 400, 300) and notices(tab) == [ranges_notice]
+  }
+
+  // A change to the plan doesn't mend them.
+  tab.press_in("Mooring 2", "delete")
+  tab.reload()
+  expect shows_ranges(tab, 500, 400, 300) and notices(tab) == [ranges_notice]
+  expect moorings(tab) == ["1", "3", "4"]
+}
+
+test "a damaged plan leaves the ranges alone, and each kind of damage has its own notice" {
+  set_time_limit(120s)
+  tab = open_on("[")
+  store_ranges(tab, 450, 350, 250)
+  expect shows_ranges(tab, 450, 350, 250) and notices(tab).size == 1
+  tab.store(:unsent, "ranges", "[")
+  expect notices(tab)
+    == ["The saved plan couldn't be read. Your next change will replace it.", ranges_notice]
 }

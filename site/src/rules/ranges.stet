@@ -1,4 +1,5 @@
 // How far a receiver hears in each weather.
+import json { Json }
 import ./conditions { Weather }
 
 pub const least_range = 50
@@ -9,6 +10,7 @@ pub type Measured = Int where least_range <= it <= most_range
 
 // Worse weather never has a longer range, or it could close an open gate.
 pub data Ranges { calm: Measured, choppy: Measured, rough: Measured } where rough <= choppy <= calm
+pub Ranges is Json
 
 pub const usual_ranges = Ranges { calm: 500, choppy: 400, rough: 300 }
 

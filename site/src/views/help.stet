@@ -15,13 +15,14 @@ pub view Help(on.close) {
     <h2>"How it works"</h2>
     <p>
       "Close the gate. Then keep it closed in every weather and tide, and then with any one "
-      "receiver lost. Fourteen are enough."
+      "receiver lost. With the usual ranges, fourteen are enough."
     </p>
     <p>
       <strong>"The sound. "</strong>
-      "A receiver hears for {@ranges.calm} m in calm weather and {@ranges.rough} m in "
-      "rough. Land blocks it, and so does a flat until the tide covers it. The chart is worked in "
-      "{square_meters} m squares, and one is heard only if all of it is in range."
+      "A receiver hears for {@ranges.calm} m in calm weather, {@ranges.choppy} m in choppy and "
+      "{@ranges.rough} m in rough. Land blocks the sound, and so does a flat until the tide covers "
+      "it. The chart is worked in {square_meters} m squares, and one is heard only if all of it is "
+      "in range."
     </p>
     <p>
       <strong>"The fish. "</strong>
