@@ -7,7 +7,7 @@ import ./rules/entry { Entry }
 import ./rules/grid { Square }
 import ./rules/plan { Plan, Receiver, Refusal }
 import ./rules/preview { Others, Preview }
-import ./rules/ranges { usual_ranges }
+import ./rules/ranges { Ranges, usual_ranges }
 import ./rules/saving { SavedMooring }
 
 // A first visit begins with a gate that's nearly closed, so that there's something to mend.
@@ -67,6 +67,8 @@ pub live can_undo = @history.can_undo()
 pub live can_redo = @history.can_redo()
 
 pub fn choose(weather: Weather, tide: Tide) { @chosen = Conditions { weather, tide } }
+
+pub fn use_ranges(next: Ranges) { @saved_ranges.set(next) }
 
 // Returns the reason if the move is refused.
 pub fn moor(receiver: Receiver, place: Square?) -> Refusal? {

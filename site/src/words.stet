@@ -4,6 +4,7 @@ import ./reading/reading { Refused }
 import ./rules/chart { mooring_depth }
 import ./rules/plan { Receiver, Refusal, least_spacing }
 import ./rules/preview { Row }
+import ./rules/ranges { Mistake, least_range, most_range }
 
 pub fn meters(centimeters: Int) -> Text { "{centimeters / 100}.{centimeters % 100 / 10} m" }
 
@@ -58,6 +59,17 @@ fn why(reason: Refusal) -> Text {
 pub fn refusal(receiver: Receiver, reason: Refusal, is_aboard: Bool) -> Text {
   back = if is_aboard { "on the boat" } else { "where it was" }
   "{why(reason)} Receiver {receiver} is back {back}."
+}
+
+pub fn refused_ranges(mistake: Mistake) -> Text {
+  reason = match mistake {
+    :not_a_range(weather) =>
+      "The {weather.name} range must be a whole number of meters, from {least_range} to {most_range}."
+    :out_of_order(fairer, worse) =>
+      "The {worse.name} range can't be longer than the {fairer.name} one."
+  }
+
+  "{reason} No range has changed."
 }
 
 pub fn preview_row(row: Row) -> Text {

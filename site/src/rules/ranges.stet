@@ -21,3 +21,19 @@ pub fn Ranges.in_weather(self, weather: Weather) -> Measured {
     :rough => @rough
   }
 }
+
+pub type Mistake = not_a_range(Weather) | out_of_order(fairer: Weather, worse: Weather)
+
+// Reads what was typed for each weather. It gives all three ranges, or the first mistake.
+pub fn read_ranges(calm: Str, choppy: Str, rough: Str) -> Ranges {
+  (in_calm, in_choppy, in_rough) =
+    (read_range(:calm, calm), read_range(:choppy, choppy), read_range(:rough, rough))
+  if in_choppy > in_calm { fail Mistake.out_of_order(:calm, :choppy) }
+  if in_rough > in_choppy { fail Mistake.out_of_order(:choppy, :rough) }
+  Ranges { calm: in_calm, choppy: in_choppy, rough: in_rough }
+}
+
+fn read_range(weather: Weather, typed: Str) -> Measured {
+  meters = typed.trim().to_int() else fail Mistake.not_a_range(weather)
+  Measured.of(meters) else fail Mistake.not_a_range(weather)
+}

@@ -1,3 +1,6 @@
+.hearing { display: grid; grid-template-columns: 1fr auto; gap: 6px; }
+.hearing > button { height: auto; padding-inline: 8px; }
+
 .weathers { display: grid; grid-template-columns: repeat(3, 1fr); gap: 6px; }
 .weathers button { display: grid; gap: 0; height: auto; padding: 7px 0; border: 1px solid var(--line); background: var(--panel); }
 .weathers button:hover { background: #1a2c40; }

@@ -22,7 +22,7 @@ pub view Help(on.close) {
       "A receiver hears for {@ranges.calm} m in calm weather, {@ranges.choppy} m in choppy and "
       "{@ranges.rough} m in rough. Land blocks the sound, and so does a flat until the tide covers "
       "it. The chart is worked in {square_meters} m squares, and one is heard only if all of it is "
-      "in range."
+      "in range. Press Ranges to plan with the figures that you measured."
     </p>
     <p>
       <strong>"The fish. "</strong>
