@@ -1,4 +1,5 @@
 // The chart and the chosen conditions, and the plan and the ranges, which are saved in the browser.
+import json
 import storage
 import extra/undo
 import ./estuary/estuary
@@ -57,11 +58,13 @@ pub live damage: Damage? = {
 
 // The ranges have a slot of their own, so that neither a change to them nor damage can reach the
 // plan or its history.
-live saved_ranges = storage.slot("ranges", usual_ranges, area: :unsent)
-pub live are_ranges_unusable = @saved_ranges.is_unreadable
+live saved_ranges = storage.slot("ranges", some(usual_ranges), from_text: ranges_in, area: :unsent)
+pub live are_ranges_unusable = @saved_ranges.value is none
+pub live ranges_in_use = @saved_ranges.value else usual_ranges
 
-// A slot keeps its last value if the save is damaged while the page is open.
-pub live ranges_in_use = if @are_ranges_unusable { usual_ranges } else { @saved_ranges.value }
+// Text that can't be used is read as the value none. If the slot took it for unreadable, it would
+// keep its last ranges, and wouldn't save those same ones over the damage.
+fn ranges_in(saved: Str) -> Ranges?? { some(json.try_decode<Ranges>(saved)) }
 
 pub live can_undo = @history.can_undo()
 pub live can_redo = @history.can_redo()
