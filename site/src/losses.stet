@@ -4,7 +4,8 @@ import ./rules/gate { Gate }
 import ./rules/plan { Receiver }
 
 // This takes a search for each receiver, so it follows the plan and not each step of a drag.
-pub live strength = Gate(planner.chart, planner.layout, planner.ranges_in_use, planner.chosen).strength()
+pub live strength =
+  Gate(planner.chart, planner.layout, planner.ranges_in_use, planner.chosen).strength()
 
 // The receiver that the chart and the verdict are doing without.
 pub var lost: Receiver? = none

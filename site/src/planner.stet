@@ -64,14 +64,25 @@ pub live ranges_in_use = @saved_ranges.value else usual_ranges
 
 // Text that can't be used is read as the value none. If the slot took it for unreadable, it would
 // keep its last ranges, and wouldn't save those same ones over the damage.
-fn ranges_in(saved: Str) -> Ranges?? { some(json.try_decode<Ranges>(saved)) }
+fn ranges_in(saved: Str) -> Ranges?? {
+  claim result is not none
+  claim every it: Ranges {
+    if saved == json.encode(some(it)) { result == some(some(it)) }
+  }
+
+  some(json.try_decode<Ranges>(saved))
+}
 
 pub live can_undo = @history.can_undo()
 pub live can_redo = @history.can_redo()
 
 pub fn choose(weather: Weather, tide: Tide) { @chosen = Conditions { weather, tide } }
 
-pub fn use_ranges(next: Ranges) { @saved_ranges.set(next) }
+pub fn use_ranges(next: Ranges) {
+  claim save never called and choose never called
+
+  @saved_ranges.set(next)
+}
 
 // Returns the reason if the move is refused.
 pub fn moor(receiver: Receiver, place: Square?) -> Refusal? {

@@ -63,8 +63,7 @@ pub fn refusal(receiver: Receiver, reason: Refusal, is_aboard: Bool) -> Text {
 
 pub fn refused_ranges(mistake: Mistake) -> Text {
   reason = match mistake {
-    :not_a_range(weather) =>
-      "The {weather.name} range must be a whole number of meters, from {least_range} to {most_range}."
+    :not_a_range(weather) => "The {weather.name} range must be a whole number of meters, from {least_range} to {most_range}."
     :out_of_order(fairer, worse) =>
       "The {worse.name} range can't be longer than the {fairer.name} one."
   }
