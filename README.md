@@ -129,7 +129,7 @@ The chart is 8 km by 5.5 km, in squares of 25 m. The river is its west edge and 
 
 ## What's proved
 
-These hold in that model for any chart, plan, weather and tide.
+These hold in that model for any chart, plan, ranges, weather and tide.
 
 - **The gate is closed exactly when no unheard route exists,** with all the receivers or with one
   lost (gate.stet, route.stet).
@@ -141,7 +141,15 @@ These hold in that model for any chart, plan, weather and tide.
 - **A square is heard exactly when all of it is in range, and the line to its middle touches no dry
   square.** That's claimed in plain geometry, and not by the code's formulas (sound.stet).
 - **Shrinking the range never improves coverage.** A shorter range hears no square that a longer one
-  doesn't, and worse weather never closes an open gate (sound.stet, gate.stet).
+  doesn't. Neither a shorter range nor worse weather ever closes an open gate (sound.stet,
+  gate.stet).
+- **Ranges are accepted exactly when all three are whole numbers from 50 to 800, and worse weather's
+  is no longer.** Each weather then has the figure that was given for it, and a refusal's reason is
+  true. The usual ranges are 500, 400 and 300 m (ranges.stet). That each box's text is given for its
+  own weather, and the reason's words, are only tested.
+- **Using ranges never asks to save the plan, or to change the weather or the tide,** and their JSON
+  reads back as the same ranges (planner.stet). That the browser keeps the two saves apart is only
+  tested.
 - **In every plan, the moorings are at least 100 m apart.** No move, and no list of saved positions,
   can put one in less than 0.5 m at any tide, or in the lane (plan.stet, chart.stet, saving.stet).
   The page rebuilds its plan from such a list after every change, so that covers an undo too.
@@ -187,11 +195,17 @@ step of the smoothing is checked too, and is skipped if it would leave unheard w
 
 ## What's only tested
 
-- That the page passes the right plan and conditions to those rules, and shows their answers. Tests
-  read back the buoys, the verdict, all 27 tiles and the thread, which is also read during a drag and
-  with a receiver lost.
+- That the page passes the right plan, ranges and conditions to those rules, and shows their answers.
+  Tests read back the buoys, the verdict, all 27 tiles and the thread, which is also read during a
+  drag and with a receiver lost.
+- That every verdict is for the ranges that are shown: the gate, its weak links, the tiles, and the
+  sentences in Positions and Read positions. The tiles are also read when the ranges change partway
+  through a grading or a move.
+- That the ranges outlast a reload and reach another tab, that unusable ones give way to the usual
+  ones with a notice, and that they and the undo history leave each other alone.
+- That keys in the ranges' boxes leave the chart alone, and that the boxes fit a phone.
 - The words that the claims share with the code: how deep a square is, the half meter that a fish
-  needs, each weather's range, which squares are neighbors, and which edges are river and sea.
+  needs, which squares are neighbors, and which edges are river and sea.
 - The coast and the glows. They're smoothed from squares, so at a sharp corner an outline can be off
   by about one.
 - That the shipping lane in the rules is the one that's drawn, and which passage the verdict names.
@@ -215,8 +229,8 @@ step of the smoothing is checked too, and is skipped if it would leave unheard w
 
 In site/src, rules/ has the model and its proofs, estuary/ invents the chart, drawing/ turns squares
 into SVG paths, reading/ turns a list or GPX into entries, and views/ has the markup. The page's
-state is in planner.stet (the plan), hand.stet (a receiver being moved), fish.stet, losses.stet and
-outlook.stet. reading/xml.stet is there because this copy of Stet has no XML library.
+state is in planner.stet (the plan and the ranges), hand.stet (a receiver being moved), fish.stet,
+losses.stet and outlook.stet. reading/xml.stet is there because this copy of Stet has no XML library.
 
 The page uses Stet's look, icons, zoomable, data_table, undo, dialog, toasts, tooltips, shortcuts
 and the file button from uploads, whose queue it doesn't need, as nothing is sent. It leaves out
