@@ -2,7 +2,8 @@ import test_tabs { BrowserTab, css }
 import ./drawing/paths { covers }
 import ./estuary/estuary { sturry }
 import ./page_helpers {
-  carry, drawn_thread, open_planner, open_with, path_of, point_at_square, set_weather, verdict,
+  carry, drawn_thread, glows_at, open_planner, open_with, path_of, point_at_square, set_weather,
+  store_ranges, verdict,
 }
 import ./point { middle_of }
 import ./rules/conditions { Range, Tide, Weather }
@@ -45,6 +46,15 @@ test "the drawn thread keeps to deep enough water that no receiver hears" {
   set_weather(tab, weather.label)
   tab.type("Tide", "{tide}")
   expect_unheard(tab, slalom, range: range, tide: tide)
+}
+
+test "the thread and the glows are for her ranges, at the shortest and the longest" {
+  set_time_limit(120s)
+  (range, last_heard) = each((50, 1), (800, 31))
+  tab = open_with([(222, 102)])
+  store_ranges(tab, range, range, range)
+  expect glows_at(tab, 1, 222 + last_heard, 102) and not glows_at(tab, 1, 223 + last_heard, 102)
+  expect_unheard(tab, [(222, 102)], range: range)
 }
 
 test "the thread goes through a lost receiver's water, and keeps out of the others'" {
