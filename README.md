@@ -129,63 +129,71 @@ The chart is 8 km by 5.5 km, in squares of 25 m. The river is its west edge and 
 
 ## What's proved
 
-These hold in that model for any chart, plan, ranges, weather and tide.
+These hold in that model for any chart, plan, ranges, weather and tide. **The proofs cover the rules,
+and stop short of the browser.** It's only tested which receiver and place a click or a finger means,
+that the browser keeps a save and gives it back, and that the page draws and words each answer
+rightly. REVIEWS.md lists the bugs that are known. The claims in planner.stet also rest on Stet's
+experimental model of a page.
+
+The verdict:
 
 - **The gate is closed exactly when no unheard route exists,** with all the receivers or with one
   lost (gate.stet, route.stet).
-- **An open gate has a thread, and a closed one has none.** The smoothed thread runs from river to
-  sea, and every stretch of it is in deep enough water that no working receiver hears (thread.stet).
-  The proof stops at its points, which are rounded to a quarter of a meter to be drawn.
-- **A closed gate's weak links are exactly the receivers whose loss alone would open it.** A gate is
-  graded "closed with any one lost" exactly when that's so (gate.stet, outlook.stet).
+- **An open gate has a thread, and a closed one has none.** It runs from river to sea, all in deep
+  enough water that no working receiver hears (thread.stet).
+- **A closed gate's weak links are exactly the receivers whose loss alone would open it.** It's
+  graded "closed with any one lost" exactly when it has none (gate.stet, outlook.stet). Counting the
+  27 grades for the sentence under the tiles is only tested.
 - **A square is heard exactly when all of it is in range, and the line to its middle touches no dry
-  square.** That's claimed in plain geometry, and not by the code's formulas (sound.stet).
+  square** (sound.stet).
 - **Shrinking the range never improves coverage.** A shorter range hears no square that a longer one
   doesn't. Neither a shorter range nor worse weather ever closes an open gate (sound.stet,
   gate.stet).
-- **Ranges are accepted exactly when all three are whole numbers from 50 to 800, and worse weather's
-  is no longer.** Each weather then has the figure that was given for it, and a refusal's reason is
-  true. The usual ranges are 500, 400 and 300 m (ranges.stet). That each box's text is given for its
-  own weather, and the reason's words, are only tested.
-- **Using ranges never asks to save the plan, or to change the weather or the tide,** and their JSON
-  reads back as the same ranges (planner.stet). That the browser keeps the two saves apart is only
-  tested.
-- **In every plan, the moorings are at least 100 m apart.** No move, and no list of saved positions,
-  can put one in less than 0.5 m at any tide, or in the lane (plan.stet, chart.stet, saving.stet).
-  The page rebuilds its plan from such a list after every change, so that covers an undo too.
-- **A refused move changes nothing, and its reason is true.** A move is refused only for the reasons
-  above. When the page moors a receiver in a new place or brings it aboard, it asks to save a
-  list, and the plan that's rebuilt from that differs in just that receiver (plan.stet,
-  planner.stet). The claims in planner.stet rest on Stet's experimental model of a page. That the
-  list reaches the browser, and that the place is the one under the pointer, are only tested.
-- **A saved plan that's still allowed comes back whole,** through its JSON too. From any other list,
-  no mooring is made up, and each entry that's deep enough and out of the lane comes back, unless
-  another is less than 100 m from it or gives its receiver another place (saving.stet). That the
-  browser gives back what was saved is only tested.
-- **A receiver is listed as too shallow exactly when it was saved in the shallows and is left on the
-  boat** (saving.stet). The notice that's made from that list, and its count of damage, are only
-  tested.
-- **The boat's list has each mooring once, in order,** with its depth at low water, and a latitude
-  and a longitude that are each within a meter of it on a flat chart (positions.stet). The proof
-  stops at the numbers, before they're written out.
-- **Each row of the preview is true** (preview.stet). It gives its entry's first problem, or the
-  lowest-numbered mooring that it would foul, or else its move to the nearest meter. The entries can
-  be used exactly when there's at least one and none has a problem. These claims begin at each
-  entry's receiver and square. Getting those from the text, and the rows' words, are only tested.
-- **Reading uses the whole list, or does nothing.** Every entry ends up in its square, the others
-  stay or come aboard as the preview names them, and no mooring is left where a drop would be
-  refused. The page asks to save at most once, and only the plan that its button was given
-  (preview.stet, planner.stet). That the button is given the previewed plan is only tested.
-- **A plan's own entries give exactly that plan,** over any other, with the others brought aboard
-  (preview.stet). That the text of Copy and Download GPX gives those entries is only tested, in
-  every row and column of the chart.
-- **Every line of a list has an entry,** unless it's blank or is taken for the heading (list.stet).
-  Splitting the text into lines, and knowing the heading, are only tested.
 
-Rebuilding a saved plan, previewing entries, working out what's heard, and finding whether a gate is
-closed and which are its weak links always finish, and never panic. The other claims are about calls
-that return. So it's only tested that reading text, choosing the fish's course and smoothing it
-always finish.
+The ranges:
+
+- **Ranges are accepted exactly when all three are whole numbers from 50 to 800, and none is longer
+  in worse weather.** Each weather then has the figure that was given for it, and a refusal's reason
+  is true. The usual ranges are 500, 400 and 300 m (ranges.stet).
+- **Changing the ranges leaves the plan, the weather and the tide alone.** This is proved only in
+  part: it never calls the function that saves the plan, or the one that chooses the conditions
+  (planner.stet). The rest is only tested, and so is that her ranges are then put to use.
+- **The text that ranges are saved as reads back as the same ranges** (planner.stet).
+
+The moorings:
+
+- **Moorings are always at least 100 m apart, out of the lane, and in at least 0.5 m at every tide,**
+  whether they got there by a move, an undo or a save (plan.stet, chart.stet, saving.stet).
+- **A refused move changes nothing, and its reason is true.** A move is refused only for the reasons
+  in "The model". Mooring a receiver or bringing it aboard changes no other (plan.stet,
+  planner.stet).
+- **A saved plan that's still allowed comes back whole.** From a save with bad entries, no mooring
+  is made up. Each entry that's deep enough and out of the lane comes back, unless another is less
+  than 100 m from it or gives its receiver another place (saving.stet).
+- **A receiver is listed as too shallow exactly when it was saved in the shallows and is left on the
+  boat** (saving.stet).
+- **The boat's list has each mooring once, in order,** with its depth at low water, and a latitude
+  and a longitude that are each within a meter of it on a flat chart (positions.stet). Writing those
+  numbers out, for the table, Copy and GPX, is only tested.
+
+Reading positions. An *entry* is the receiver and the square that a line or a waypoint was read as.
+**Turning text into entries is only tested,** so a misread position would get past all of these:
+
+- **Each row of the preview is true of its entry.** It gives the first problem, or the
+  lowest-numbered mooring that it would foul, or else the move to the nearest meter. The entries can
+  be used exactly when there's at least one and none has a problem (preview.stet).
+- **Reading uses all the entries, or does nothing.** Each ends up in its square, the other receivers
+  stay or come aboard as the preview names them, and no mooring is left where a drop would be
+  refused. It's one change at most (preview.stet, planner.stet). That the result is the plan that
+  the preview showed is only tested.
+- **A plan's own entries give exactly that plan,** over any other, with the others brought aboard
+  (preview.stet). That Copy and Download GPX write text that gives those entries is only tested.
+- **No line of a list is skipped,** unless it's blank or is taken for the heading (list.stet). Finding
+  the lines and the heading is only tested, and so is that no waypoint in GPX is missed.
+
+Rebuilding a saved plan, previewing entries, working out what's heard, and finding a gate's grade and
+weak links always finish without crashing. For the rest, that's only tested. This includes reading
+text, and plotting and smoothing the fish's course, which the verdict for an open gate waits for.
 
 ## What's checked as the page runs
 
