@@ -71,3 +71,71 @@ just 1 at (214, 59), 2 at (222, 102), 3 at (206, 125) and 4 at (260, 61), and us
 
 A tide between two steps is a gap that the owner has already accepted. It was tried on 97 plans, each
 at the shortest range that closes it at all nine steps, and none opened at any 5 cm in between.
+
+## 2027-01-08, a second look, of 2778154
+
+The code is the same as in the review above, so its bugs and questions still stand. They weren't
+tried again.
+
+### What was tried
+
+The built page was driven in Chromium. Touch, the pen and high contrast were emulated.
+
+- 12 runs of 100 random drags, clicks, keys, second fingers and interruptions, half of them by touch.
+  At every tenth, the buoys matched the save, the chosen tile matched the verdict, and no move was
+  left hanging. Nothing panicked.
+- A pen, held keys, Ctrl+Z with Caps Lock or a Russian keyboard, a resize during a drag, a drop
+  outside the window, and Tab across a zoomed chart.
+- Five windows from 320 by 568 to 1366 by 650 px, scrolling by finger, tooltips and high contrast.
+- Storage that's blocked, a clock that's set back, a tab closed just after a move, and a clipboard
+  that refuses. Of two moves in two tabs at the very same instant, one was lost, but only a script
+  could time that.
+- Notes after a position, other ways of writing one, a file that's changed and opened again, a link,
+  an empty file, and scrolling a preview of 600 rows.
+
+No bug was found that loses a plan or gets the main verdict wrong. There are three small ones, worst
+first.
+
+### Bugs
+
+**5. A tile's tooltip can say that an open gate is closed.** Open the double gate in two windows. In
+the second, press Ranges and type 250 for rough. Rest the mouse on the first window's tile for rough
+weather at 0.5 m until its tooltip shows, and then press Enter in the second.
+
+- Right: the tooltip goes, or says "Rough, 0.5 m: Open". "Every verdict on the page is for the ranges
+  that it shows."
+- Seen: the button says "hears 250 m" and the tile is open, but ten seconds later the tooltip still
+  says "Rough, 0.5 m: Closed with any one lost". It's right once the mouse leaves and comes back.
+- It also outlasts a change of plan in the other window. With just one window, point at the last tile
+  straight after using new ranges, and it goes on saying "Not tried yet" once the tile is graded.
+
+**6. In high contrast, an open tile looks the same as the safest one.** Turn on forced colors, as a
+Windows contrast theme does, and use 450, 350 and 250 on the double gate.
+
+- Right: the nine rough tiles, which are open, differ from the 18 that are closed with any one lost.
+  The grid is there to show in which conditions the gate fails.
+- Seen: all but the chosen tile are the same empty box, in a light theme and a dark one. The key has
+  no mark for "Open" or for "Closed with any one lost". The sentence under it is right.
+- With 500, 400 and 270 in rough weather, the weak links 6 and 10 aren't amber, and have the same
+  colors as the other buoys. They're still listed under "If one receiver is lost".
+
+**7. A full stop after the W gets a false reason.** Enter `R07 48.024 N 12.26053 W.` in Read
+positions, with the full stop, as at the end of a message.
+
+- Right: it's read as (216, 41), or else "This can't be read." It plainly says west, and README.md
+  says that nothing is guessed.
+- Seen: "That's off the chart". The same comes of `R07 48.024 12.26053 West`. As in bug 4, nothing is
+  moored, but these have no comma or tab in them.
+
+### For the owner to decide
+
+- **Should an empty place in the rack move its mooring?** On a phone of 390 by 800 px, with the
+  double gate, swipe 190 px up from the dashed circle numbered 3, as if to scroll down to the tiles.
+  The page doesn't scroll. Mooring 3 goes from (221, 41) to (115, 107), over 3 km away, with no
+  message, and that's saved. The gate no longer holds with one lost, though it stays closed.
+  The rack is right under the chart, where a thumb would scroll.
+- **Should Read positions keep what was typed?** A click or a tap just outside it closes it, and it
+  opens again empty. So one slip loses fourteen positions that were typed from the boat's log.
+- **Should a tap near a buoy moor the selected receiver?** On that phone, unzoomed, choose receiver 5
+  in the rack and tap bare water 450 m north of a buoy at (280, 110). That buoy is selected, and 5
+  stays aboard, though 100 m is far enough. It works at 550 m. This may go with the cure for bug 1.
