@@ -1,7 +1,8 @@
 import test_tabs { BrowserTab, css }
 import ./page_helpers {
-  carry, drawn_at, drop_at, land, open_on_phone, open_planner, pixels_to, point_at_square,
-  set_weather, shown_plan, slide, spot_of, spot_of_square, verdict,
+  carry, double_gate, drawn_at, drop_at, land, numbered, open_on_phone, open_planner, pixels_to,
+  point_at_square, set_weather, shown_as_selected, shown_plan, slide, spot_of, spot_of_square,
+  store_plan, swipe, verdict,
 }
 import ./point { Point }
 
@@ -274,8 +275,6 @@ test "what a drag does depends on its two ends, and not on the way between them"
   expect shown_plan(tab) == if source == :empty_slot { before } else { others }
 }
 
-fn shown_as_selected(tab: BrowserTab) -> List<Text> { tab.texts(css(".rack .selected")) }
-
 test "a tap that slips by 9 px only selects, but a drag can end 5 px from its start" {
   tab = open_on_phone()
   start = spot_of(tab, "Mooring 2")
@@ -346,4 +345,26 @@ test "a finger that goes just 10 px, in any direction, drags any buoy" {
       tab.cancel_touch()
     }
   }
+}
+
+fn scrolled_by(tab: BrowserTab) -> F64 { -tab.bounding_box(css("main")).y }
+
+test "a swipe from an empty place in the rack scrolls the page, and a tap selects its mooring" {
+  set_time_limit(120s)
+  tab = open_on_phone()
+  store_plan(tab, double_gate)
+  swipe(tab, spot_of(tab, "Receiver 3"), north: 190.0)
+  expect shown_plan(tab) == numbered(double_gate) and tab.is_disabled("Undo")
+  expect scrolled_by(tab) > 150.0 and shown_as_selected(tab) == []
+
+  tab.tap("Receiver 3")
+  expect shown_as_selected(tab) == ["3"] and shown_plan(tab) == numbered(double_gate)
+}
+
+test "a mouse drags a mooring by its empty place in the rack" {
+  set_time_limit(120s)
+  tab = open_planner()
+  store_plan(tab, double_gate)
+  drop_at(tab, "Receiver 3", 280, 110)
+  expect drawn_at(tab, 3) == (280, 110)
 }

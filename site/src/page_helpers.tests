@@ -54,6 +54,13 @@ pub fn open_on_phone() -> BrowserTab {
   tab
 }
 
+// Replaces the plan, as another tab would, with receivers 1, 2 and so on at these squares.
+pub fn store_plan(tab: BrowserTab, places: [(Int, Int)]) {
+  tab.store(:unsent, "moorings", save_of(numbered(places)))
+}
+
+pub fn shown_as_selected(tab: BrowserTab) -> List<Text> { tab.texts(css(".rack .selected")) }
+
 // Where the middle of something is, in pixels from the page's corner. Fingers are placed by these,
 // since the chart and its buoys can move under them.
 pub fn spot_of(tab: BrowserTab, target: Str) -> Point {
@@ -74,6 +81,12 @@ pub fn land(tab: BrowserTab, finger: Int, spot: Point) {
 // Slides a finger until it's this many pixels from a spot.
 pub fn slide(tab: BrowserTab, finger: Int, spot: Point, east: F64 = 0.0, north: F64 = 0.0) {
   tab.finger_move(css("main"), spot.x + east, spot.y - north, finger: finger)
+}
+
+pub fn swipe(tab: BrowserTab, from: Point, east: F64 = 0.0, north: F64 = 0.0) {
+  land(tab, 1, from)
+  slide(tab, 1, from, east: east, north: north)
+  tab.finger_up()
 }
 
 // Where the middle of a square is, in pixels from the chart's corner.
