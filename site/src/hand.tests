@@ -1,3 +1,4 @@
+import random
 import test_tabs { BrowserTab, css }
 import ./page_helpers {
   carry, double_gate, drawn_at, drop_at, land, numbered, open_on_phone, open_planner, pixels_to,
@@ -367,4 +368,30 @@ test "a mouse drags a mooring by its empty place in the rack" {
   store_plan(tab, double_gate)
   drop_at(tab, "Receiver 3", 280, 110)
   expect drawn_at(tab, 3) == (280, 110)
+}
+
+test "a swipe that begins on no receiver scrolls the page, and leaves the plan and the selection" {
+  set_time_limit(180s)
+  width = each(390, 700)
+  tab = open_planner()
+  tab.resize(width, 800)
+  store_plan(tab, double_gate[..13])
+  tab.tap("Receiver 14")
+
+  var chance = random.new(u64(width))
+  empty_places = List.filled_by(13, i => "Receiver {i + 1}")
+  for target in empty_places + [css("#deck h2"), css(".selection p"), css("#chart")] {
+    tab.scroll_by(css("#chart"), 0.0, -999.0)
+    middle = spot_of(tab, target)
+    start = Point {
+      x: middle.x + chance.float() * 14.0 - 7.0,
+      y: middle.y + chance.float() * 14.0 - 7.0,
+    }
+
+    swipe(tab, start, east: chance.float() * 40.0 - 20.0, north: 80.0 + chance.float() * 120.0)
+    expect tab.is_disabled("Undo") and tab.count(css(".toast")) == 0
+    expect scrolled_by(tab) > 40.0 and shown_as_selected(tab) == ["14"]
+  }
+
+  expect shown_plan(tab) == numbered(double_gate[..13])
 }
