@@ -17,6 +17,8 @@ in Stet. Stet's pages are experimental, and this one has been tried only in Chro
   first.
 - **Tap** a buoy to select it. A finger begins a drag only once it has been 10 px from where it
   landed, and a mouse or a pen at 4 px. A drag can then end as near its start as you like.
+- **A finger on an empty place in the rack never moves a mooring.** A swipe from there scrolls the
+  page, and a tap selects that mooring. A mouse, a pen or the keys can move it from there.
 - **Zoom and pan** with the buttons, a drag or a pinch. A zoomed chart follows the keys. Two fingers
   on the chart are a pinch wherever they land, unless the first has begun to drag a mooring. Then
   the second does nothing until that's put down. On a phone the chart's names are larger, and the

@@ -22,12 +22,14 @@ pub data Load { receiver: Receiver, place: Square? }
 // A pointer that's down on a receiver. `start` is in the window's pixels, and `offset` is from the
 // pointer to the receiver's middle, which keeps it from jumping when it's taken by its edge.
 // `taken_from` is where on the chart its buoy was, or none if it was in the rack.
+// `may_drag` is false for a finger on an empty place in the rack, which taps or scrolls the page.
 data Grip {
   receiver: Receiver,
   pointer: Int,
   start: Point,
   offset: Point,
   taken_from: Square?,
+  may_drag: Bool,
   is_dragging: Bool,
 }
 
@@ -46,6 +48,7 @@ var began_on_bare_chart = false
 pub var dragged_to = Point { x: 0, y: 0 }
 
 pub live is_carrying_by_keys = @load is not none and @grip is none
+pub live may_be_dragging = @grip?.may_drag == true
 live grips_a_mooring = @grip is some(grip) and grip.taken_from is not none
 
 // The receiver that the keys are on, which a zoomed chart keeps in view.
@@ -121,17 +124,20 @@ pub fn grab(receiver: Receiver, event: PointerEvent) {
   offset = Point { x: event.width / 2.0 - event.x, y: event.height / 2.0 - event.y }
   start = in_window(event)
   taken_from = if is_over("#deck", start) { none } else { shown_at(receiver) }
-  (@selected, @followed) = (receiver, none)
+  is_empty_place = taken_from is none and planner.layout.mooring(receiver) is not none
+  may_drag = not (event.touch and is_empty_place)
+  if may_drag { @selected = receiver }
+  @followed = none
   if @load?.receiver != receiver { @load = none }
 
   // A mouse takes over from the keys at once, but a finger may only be tapping.
   is_dragging = @load is not none and not event.touch
-  @grip = Grip { receiver, pointer: event.id, start, offset, taken_from, is_dragging }
+  @grip = Grip { receiver, pointer: event.id, start, offset, taken_from, may_drag, is_dragging }
 }
 
 pub fn drag(event: PointerEvent) {
   held = @grip else return
-  if held.pointer != event.id { return }
+  if held.pointer != event.id or not held.may_drag { return }
   threshold = if event.touch { finger_drag_threshold } else { mouse_drag_threshold }
   if not held.is_dragging and held.start.distance_to(in_window(event)) < threshold { return }
 
@@ -144,7 +150,13 @@ pub fn release(event: PointerEvent) {
   release_chart(event)
   Grip { receiver, pointer, taken_from, is_dragging, .. } = @grip else return
   if pointer != event.id { return }
-  if not is_dragging { return end_move() }
+
+  // Until now, a finger on an empty place could have been scrolling.
+  if not is_dragging {
+    @selected = receiver
+    return end_move()
+  }
+
   carried = @load else panic("a drag has a load")
   if carried.place is not none or not is_over("#deck", @dragged_to) { return put_down(carried) }
 

@@ -333,10 +333,10 @@ test "a finger that stays within 10 px of where it landed on any buoy only selec
   }
 }
 
-test "a finger that goes just 10 px, in any direction, drags any buoy" {
+test "a finger that goes just 10 px, in any direction, drags any receiver" {
   set_time_limit(120s)
   tab = open_on_phone()
-  for source in Source.all {
+  for source in [Source.rack, :water, :keys] {
     for (east, north) in [(0.0, 10.0), (-10.0, 0.0), (6.0, -8.0)] {
       if source == :keys { tab.press_in("Receiver 5", "shift+down") }
       start = spot_of(tab, source.buoy)

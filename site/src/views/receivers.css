@@ -62,6 +62,9 @@
 
 .rack { display: flex; flex-wrap: wrap; gap: 5px; }
 
+/* A finger scrolls the page from an empty place. So would a pen, but for its on.touchmove. */
+.buoy.away { touch-action: manipulation; }
+
 @container (max-width: 800px) {
   .rack { gap: 2px; }
   .rack .buoy { --size: 24px; }

@@ -81,6 +81,7 @@ pub view Deck(children: view()) {
             id="receiver-{receiver}"
             class.away={planner.layout.mooring(receiver) is not none}
             aria-label="Receiver {receiver}"
+            on.touchmove={if hand.may_be_dragging { event.prevent_default() }}
           />
         }
       </div>
