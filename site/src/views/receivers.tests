@@ -1,7 +1,8 @@
+import random
 import test_tabs { BrowserTab, css }
 import ../page_helpers {
-  double_gate, land, numbered, open_on_phone, shown_as_selected, shown_plan, spot_of, store_plan,
-  swipe,
+  double_gate, land, numbered, open_on_phone, shown_as_selected, shown_plan, slide, spot_of,
+  store_plan, swipe,
 }
 import ../point { Point }
 
@@ -35,4 +36,81 @@ test "a tap selects the buoy that shows under it, or else the nearest" {
   store_plan(tab, double_gate[..2])
   expect tap_beside(tab, 1, south: 9.0) == ["1"]
   expect shown_plan(tab) == numbered(double_gate[..2]) and tab.is_disabled("Undo")
+}
+
+// These are as close as moorings can be, or nearly, and their numbers are in no order.
+const huddle: List<(Int, Int)> = [(144, 60), (140, 60), (145, 65), (136, 61), (140, 64), (138, 56)]
+
+// On a phone a buoy is 16 px across, and a higher number is drawn over a lower one.
+fn meant_at(spot: Point, middles: [Point]) -> Int {
+  distances = middles.map(it => it.distance_to(spot))
+  nearest = distances.find_where(it => distances.all(other => it <= other))
+  1 + (distances.find_last_where(it => it <= 8.0) else nearest else panic("there's no buoy"))
+}
+
+test "at any zoom, a press in a huddle of buoys selects, focuses and drags the one that's meant" {
+  set_time_limit(180s)
+  zooms = each(0, 1, 2)
+  tab = open_on_phone()
+  store_plan(tab, huddle)
+  for _ in 0..zooms { tab.click("Zoom in") }
+  tab.press_in("Mooring 1", "tab")
+  middles = List.filled_by(huddle.size, i => spot_of(tab, "Mooring {i + 1}"))
+
+  var chance = random.new(u64(zooms))
+  for turn in 0..18 {
+    (near, angle, away) = (middles[turn % 6], chance.float() * 6.283, chance.float() * 13.0)
+    spot = Point { x: near.x + away * angle.cos(), y: near.y + away * angle.sin() }
+    meant = meant_at(spot, middles)
+    if turn < 12 {
+      land(tab, 1, spot)
+      tab.finger_up()
+    } else {
+      tab.point_at(css("main"), spot.x, spot.y)
+      tab.pointer_down()
+      tab.pointer_up()
+    }
+
+    expect shown_as_selected(tab) == ["{meant}"] and tab.is_focused("Mooring {meant}")
+
+    // The buoy goes as far as the finger does, to within a square, so it doesn't jump to it.
+    land(tab, 1, spot)
+    slide(tab, 1, spot, east: -30.0)
+    expect tab.texts(css(".carried .buoy")) == ["{meant}"]
+    due = Point { x: middles[meant - 1].x - 30.0, y: middles[meant - 1].y }
+    expect spot_of(tab, "Mooring {meant}").distance_to(due) < F64(1 << zooms)
+    tab.cancel_touch()
+  }
+
+  expect shown_plan(tab) == numbered(huddle) and tab.is_disabled("Undo")
+}
+
+test "midway between two buoys, a finger means the lower number" {
+  set_time_limit(120s)
+  tab = open_on_phone()
+  for (first, second) in [((216, 41), (216, 59)), ((140, 60), (157, 60)), ((141, 52), (154, 66))] {
+    for places in [[first, second], [second, first]] {
+      store_plan(tab, places)
+      tab.press("escape")
+      land(tab, 1, spot_of(tab, "Mooring 1").toward(spot_of(tab, "Mooring 2"), 0.5))
+      tab.finger_up()
+      expect shown_as_selected(tab) == ["1"]
+    }
+  }
+}
+
+test "a buoy that the keys are carrying is on top, and a finger can still drag the one beside it" {
+  set_time_limit(120s)
+  tab = open_on_phone()
+  store_plan(tab, [(140, 60), (150, 60)])
+  tab.press_in("Mooring 1", "right")
+  expect tap_beside(tab, 1, east: 5.0) == ["1"]
+
+  // Receiver 3 goes back on the boat as the finger lands, and the drag has to outlast its buoy.
+  tab.press_in("Receiver 3", "enter")
+  for _ in 0..5 { tab.press("shift+up") }
+  middle = spot_of(tab, "Mooring 2")
+  expect 10.0 < spot_of(tab, "Mooring 3").distance_to(middle) < 13.0
+  swipe(tab, middle, east: -30.0)
+  expect shown_plan(tab) == [(1, 140, 60), (2, 124, 60)]
 }
