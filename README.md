@@ -17,6 +17,11 @@ in Stet. Stet's pages are experimental, and this one has been tried only in Chro
   first.
 - **Tap** a buoy to select it. A finger begins a drag only once it has been 10 px from where it
   landed, and a mouse or a pen at 4 px. A drag can then end as near its start as you like.
+- **A finger means the buoy that shows under it,** for a tap or a drag, at any zoom, and so does a
+  mouse or a pen. On a phone a buoy also reaches 6 px beyond its edge. A press that's on none, but
+  in reach of several, means the nearest, or the lowest-numbered in a tie.
+- **A tap just beside a buoy selects it,** even while a receiver on the boat is selected. Zoom in to
+  moor closer.
 - **A finger on an empty place in the rack never moves a mooring.** A swipe from there scrolls the
   page, and a tap selects that mooring. A mouse, a pen or the keys can move it from there.
 - **Zoom and pan** with the buttons, a drag or a pinch. A zoomed chart follows the keys. Two fingers

@@ -1,8 +1,10 @@
 // Picking a receiver up, carrying it by pointer or by keys, and putting it down. The plan doesn't
 // change until it's put down, so a move that's interrupted leaves nothing behind.
+import browser
 import page
 import extra/gestures
 import widgets/toasts
+import ./aim { Drawn }
 import ./planner
 import ./point { Point }
 import ./rules/grid { Square, columns, rows, square_at }
@@ -22,9 +24,11 @@ pub data Load { receiver: Receiver, place: Square? }
 // A pointer that's down on a receiver. `start` is in the window's pixels, and `offset` is from the
 // pointer to the receiver's middle, which keeps it from jumping when it's taken by its edge.
 // `taken_from` is where on the chart its buoy was, or none if it was in the rack.
+// `pressed` is the receiver whose buoy hears the pointer, which may be a neighbor (aim.stet).
 // `may_drag` is false for a finger on an empty place in the rack, which taps or scrolls the page.
 data Grip {
   receiver: Receiver,
+  pressed: Receiver,
   pointer: Int,
   start: Point,
   offset: Point,
@@ -115,15 +119,41 @@ fn square_under(point: Point) -> Square? {
   }.square()
 }
 
-pub fn grab(receiver: Receiver, event: PointerEvent) {
+pub fn press_rack(receiver: Receiver, event: PointerEvent) {
+  if not may_grab(event) { return }
+  offset = Point { x: event.width / 2.0 - event.x, y: event.height / 2.0 - event.y }
+  grab(receiver, receiver, event, offset, none)
+}
+
+pub fn press_buoy(pressed: Receiver, event: PointerEvent) {
+  if not may_grab(event) { return }
+  Drawn { receiver, middle, .. } = aim.buoy_meant(in_window(event), @load?.receiver)
+  offset = Point { x: middle.x - event.client_x, y: middle.y - event.client_y }
+  grab(receiver, pressed, event, offset, shown_at(receiver))
+  if receiver == pressed { return }
+
+  // The keys act on the buoy that has the focus, and the chart mustn't move under the pointer.
+  event.prevent_default()
+  buoy = document.get_element_by_id("mooring-{receiver}") else panic("it was just measured")
+  buoy.focus(focus_visible: false, prevent_scroll: true)
+}
+
+fn may_grab(event: PointerEvent) -> Bool {
   // A pinch's second finger is left to the chart. A mouse or a pen is kept from panning it.
-  if event.touch and @on_chart.count() > 0 { return }
+  if event.touch and @on_chart.count() > 0 { return false }
   if not event.touch { event.stop_propagation() }
 
-  if event.button != 0 or (@grip is some(grip) and grip.pointer != event.id) { return }
-  offset = Point { x: event.width / 2.0 - event.x, y: event.height / 2.0 - event.y }
+  event.button == 0 and not (@grip is some(grip) and grip.pointer != event.id)
+}
+
+fn grab(
+  receiver: Receiver,
+  pressed: Receiver,
+  event: PointerEvent,
+  offset: Point,
+  taken_from: Square?,
+) {
   start = in_window(event)
-  taken_from = if is_over("#deck", start) { none } else { shown_at(receiver) }
   is_empty_place = taken_from is none and planner.layout.mooring(receiver) is not none
   may_drag = not (event.touch and is_empty_place)
   if may_drag { @selected = receiver }
@@ -132,7 +162,16 @@ pub fn grab(receiver: Receiver, event: PointerEvent) {
 
   // A mouse takes over from the keys at once, but a finger may only be tapping.
   is_dragging = @load is not none and not event.touch
-  @grip = Grip { receiver, pointer: event.id, start, offset, taken_from, may_drag, is_dragging }
+  @grip = Grip {
+    receiver,
+    pressed,
+    pointer: event.id,
+    start,
+    offset,
+    taken_from,
+    may_drag,
+    is_dragging,
+  }
 }
 
 pub fn drag(event: PointerEvent) {
@@ -264,9 +303,9 @@ pub fn shown_at(receiver: Receiver) -> Square? {
   carried_to(receiver) else planner.layout.mooring(receiver)
 }
 
-// This is none unless a pointer is holding the receiver by its buoy on the chart.
+// This is none unless the receiver's buoy on the chart is hearing a pointer that's down.
 pub fn gripped_at(receiver: Receiver) -> Square? {
-  if @grip is some(grip) and grip.receiver == receiver { grip.taken_from } else { none }
+  if @grip is some(grip) and grip.pressed == receiver { grip.taken_from } else { none }
 }
 
 fn middle_of_frame() -> Square {

@@ -13,7 +13,6 @@ view Buoy(receiver: Receiver, ...button) {
     class.selected={hand.selected == receiver}
     class.weak={losses.is_weak_link(receiver)}
     class.lost={losses.lost == receiver}
-    on.pointerdown={hand.grab(receiver, event)}
     on.pointermove={hand.drag(event)}
     on.pointercancel={hand.let_go()}
     on.click={if event.click_count == 0 { hand.toggle(receiver) }}
@@ -43,7 +42,9 @@ pub view Moorings(zoom: F64) {
       >
         <Buoy
           receiver={receiver}
+          id="mooring-{receiver}"
           aria-label="Mooring {receiver}"
+          on.pointerdown={hand.press_buoy(receiver, event)}
           on.keyup={hand.release_key(receiver, event)}
         />
         if carried_to is not none { <Sounder receiver={receiver} square={square}/> }
@@ -81,6 +82,7 @@ pub view Deck(children: view()) {
             id="receiver-{receiver}"
             class.away={planner.layout.mooring(receiver) is not none}
             aria-label="Receiver {receiver}"
+            on.pointerdown={hand.press_rack(receiver, event)}
             on.touchmove={if hand.may_be_dragging { event.prevent_default() }}
           />
         }

@@ -2,7 +2,7 @@ import random
 import test_tabs { BrowserTab, css }
 import ../page_helpers {
   double_gate, land, numbered, open_on_phone, shown_as_selected, shown_plan, slide, spot_of,
-  store_plan, swipe,
+  spot_of_square, store_plan, swipe,
 }
 import ../point { Point }
 
@@ -111,6 +111,8 @@ test "a buoy that the keys are carrying is on top, and a finger can still drag t
   for _ in 0..5 { tab.press("shift+up") }
   middle = spot_of(tab, "Mooring 2")
   expect 10.0 < spot_of(tab, "Mooring 3").distance_to(middle) < 13.0
-  swipe(tab, middle, east: -30.0)
-  expect shown_plan(tab) == [(1, 140, 60), (2, 124, 60)]
+  land(tab, 1, middle)
+  slide(tab, 1, spot_of_square(tab, 319, 200))
+  tab.finger_up()
+  expect shown_plan(tab) == [(1, 140, 60), (2, 319, 200)]
 }
