@@ -1,0 +1,66 @@
+import test_tabs { BrowserTab, css, wait }
+import ../page_helpers {
+  open_on_phone, open_planner, point_at_square, shown_as_selected, shown_plan, shows_ranges,
+  spot_of,
+}
+import ../point { Point }
+import ./reader_helpers { enter, example, use_them }
+
+with test_tabs
+
+const seventh = "R07 48°01.440' N 012°15.632' W"
+
+type Pointer = mouse | finger
+
+// Clicks or taps whatever is at a spot, whether or not a dialog is open.
+fn press_at(tab: BrowserTab, pointer: Pointer, spot: Point) {
+  front = css(if tab.count(css("dialog")) > 0 { "dialog" } else { "main" })
+  (whole, box) = (tab.bounding_box(css("main")), tab.bounding_box(front))
+  (x, y) = (spot.x + whole.x - box.x, spot.y + whole.y - box.y)
+  if pointer == :finger {
+    tab.finger_down(front, x, y)
+    tab.finger_up()
+  } else {
+    tab.point_at(front, x, y)
+    tab.pointer_down()
+    tab.pointer_up()
+  }
+}
+
+test "a double click on Use these ranges moors nothing, and a click a second later does" {
+  set_time_limit(120s)
+  tab = open_planner()
+  tab.resize(1920, 1080)
+  for button in ["Receiver 5", "Ranges"] { tab.click(button) }
+  tab.type("Rough, m", "250")
+  tab.double_click("Use these ranges")
+  expect shows_ranges(tab, 500, 400, 250)
+  expect shown_plan(tab) == example and tab.is_disabled("Undo")
+
+  wait(1s)
+  point_at_square(tab, 280, 110)
+  tab.pointer_down()
+  tab.pointer_up()
+  expect shown_plan(tab) == example + [(5, 280, 110)]
+}
+
+test "a double click on Use these positions does just what the preview showed" {
+  set_time_limit(120s)
+  tab = open_planner()
+  tab.click("Receiver 5")
+  enter(tab, [seventh])
+  tab.double_click(use_them)
+  expect shown_plan(tab) == example + [(7, 216, 41)]
+  tab.click("Undo")
+  expect shown_plan(tab) == example and tab.is_disabled("Undo")
+}
+
+test "a double tap on Close in Read positions only closes it" {
+  set_time_limit(120s)
+  tab = open_on_phone()
+  for button in ["Receiver 5", "Read positions"] { tab.tap(button) }
+  close = spot_of(tab, "Close")
+  for _ in 0..2 { press_at(tab, :finger, close) }
+  expect tab.count(css("dialog, .toast")) == 0 and shown_as_selected(tab) == ["5"]
+  expect shown_plan(tab) == example and tab.is_disabled("Undo")
+}
