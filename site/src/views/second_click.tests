@@ -1,7 +1,8 @@
+import random
 import test_tabs { BrowserTab, css, wait }
 import ../page_helpers {
   open_on_phone, open_planner, point_at_square, shown_as_selected, shown_plan, shows_ranges,
-  spot_of,
+  spot_of, spot_of_square,
 }
 import ../point { Point }
 import ./reader_helpers { enter, example, use_them }
@@ -63,4 +64,59 @@ test "a double tap on Close in Read positions only closes it" {
   for _ in 0..2 { press_at(tab, :finger, close) }
   expect tab.count(css("dialog, .toast")) == 0 and shown_as_selected(tab) == ["5"]
   expect shown_plan(tab) == example and tab.is_disabled("Undo")
+}
+
+// What a click on the page could change.
+fn state_of(tab: BrowserTab) -> List<Text> {
+  tab.texts(css(".mooring, .rack .selected, .verdict p, .toast, dialog h2, button:focus"))
+    + [tab.stored(:unsent, "moorings") else "nothing saved"]
+}
+
+test "whatever closes any dialog, the second of a double click or tap changes nothing behind it" {
+  set_time_limit(240s)
+  (opener, pointer, slip) = each(
+    ("Ranges", Pointer.mouse, 4.0),
+    ("Read positions", :finger, 30.0),
+    ("Positions", :mouse, 4.0),
+    ("How it works", :finger, 30.0),
+  )
+  tab = open_planner()
+  tab.set_frame_rate(10)
+  tab.click("Receiver 5")
+
+  // A click outside a dialog closes it too, and each of these is outside them all.
+  outside = ["Clear the chart", "Receiver 6", "Tide", opener].map(it => spot_of(tab, it))
+    + [spot_of_square(tab, 20, 90)]
+
+  var chance = random.new(u64(opener.size))
+  for way in 0..=outside.size {
+    tab.click(opener)
+    first = outside.get(way) else spot_of(tab, "Close")
+    press_at(tab, pointer, first)
+    expect tab.count(css("dialog")) == 0
+    closed = state_of(tab)
+
+    wait(Duration.from_ms(chance.below(480)))
+    (angle, away) = (chance.float() * 6.283, chance.float() * slip)
+    second = Point { x: first.x + away * angle.cos(), y: max(first.y + away * angle.sin(), 1.0) }
+    press_at(tab, pointer, second)
+    expect state_of(tab) == closed
+    wait(700ms)
+  }
+
+  expect shown_as_selected(tab) == ["5"] and shown_plan(tab) == example
+}
+
+test "after a click has closed a dialog, one elsewhere moors at once, and one there does later" {
+  set_time_limit(120s)
+  pointer = each(Pointer.all)
+  tab = open_planner()
+  tab.set_frame_rate(10)
+  for (receiver, pause, x, y) in [(5, 0ms, 140, 60), (6, 700ms, 0, 90)] {
+    for button in ["Receiver {receiver}", "Ranges"] { tab.click(button) }
+    press_at(tab, pointer, spot_of_square(tab, 0, 90))
+    wait(pause)
+    press_at(tab, pointer, spot_of_square(tab, x, y))
+    expect shown_plan(tab).last() == (receiver, x, y)
+  }
 }
