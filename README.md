@@ -28,6 +28,10 @@ in Stet. Stet's pages are experimental, and this one has been tried only in Chro
   on the chart are a pinch wherever they land, unless the first has begun to drag a mooring. Then
   the second does nothing until that's put down. On a phone the chart's names are larger, and the
   minor ones show only once it's zoomed in.
+- **A double click or tap that closes a dialog does nothing to the page behind,** and a selected
+  receiver stays selected. The second is any press within half a second and 10 px of the first, or
+  40 px for a finger or a pen. If a mouse is set to allow longer, its second click may select the
+  buoy under it, but does no more.
 - **Change the weather and the tide.** A grid of tiles grades the plan in all 27 combinations.
 - **Press Ranges** to plan with the ranges that you measured (below).
 - **Look for amber buoys.** Losing any one of those would open the gate. Choose one under "If one

@@ -5,6 +5,7 @@ import ./views/board { Board, DamageNotice, Legend }
 import ./views/controls { Controls }
 import ./views/outlook_grid { OutlookGrid }
 import ./views/receivers { Deck }
+import ./views/second_click { SecondClickShield }
 import ./views/selection { Selection }
 import ./views/toolbar { Toolbar }
 import ./views/verdict { Verdict }
@@ -12,7 +13,15 @@ import ./views/weak_links { WeakLinks }
 import ./hand
 
 view Page() {
-  <main class="dark" on.keydown={commands.press(event)} on.pointerup={hand.release(event)}>
+  <main
+    class="dark"
+    on.keydown={commands.press(event)}
+    on.mousedown={second_click.press_mouse(event)}
+    on.pointerup={
+      hand.release(event)
+      second_click.release(event)
+    }
+  >
     <header>
       <hgroup>
         <h1>"Listening Gate Planner"</h1>
@@ -32,6 +41,7 @@ view Page() {
       <WeakLinks/>
       <Legend/>
     </aside>
+    <SecondClickShield/>
     <toasts.ToastList/>
     <tooltips.Tooltips/>
   </main>

@@ -90,7 +90,9 @@ test "whatever closes any dialog, the second of a double click or tap changes no
 
   var chance = random.new(u64(opener.size))
   for way in 0..=outside.size {
+    // Without a pause, a press on the opener would be the second of a double click that opened it.
     tab.click(opener)
+    wait(700ms)
     first = outside.get(way) else spot_of(tab, "Close")
     press_at(tab, pointer, first)
     expect tab.count(css("dialog")) == 0
