@@ -335,3 +335,33 @@ test "a megabyte of entries has a row for each, down to the last" {
   wait(100ms)
   expect rows(tab).last() == "47619 7 An earlier entry gave receiver 7."
 }
+
+test "a line with a second position says so, and can't be used" {
+  set_time_limit(120s)
+  tab = open_tab("/")
+  tab.click("Read positions")
+  for (receiver, line) in [
+    (7, "R07 48.02400 -12.26053 R08 48.01140 -12.25851"),
+    (7, "R07, 48.02400, -12.26053, planned, 48.01140, -12.25851"),
+    (1, "R01 48°01.440' N 012°15.632' W 7.4 m R02 48°01.197' N 012°15.632' W 5.0 m"),
+  ] {
+    open_file(tab, "message.txt", line)
+    expect rows(tab) == ["1 {receiver} This line has more than one position."]
+    expect tab.is_disabled(use_them)
+  }
+}
+
+test "other further columns are ignored" {
+  set_time_limit(120s)
+  tab = open_tab("/")
+  enter(tab, [
+    "R07, 48.02400, -12.26053, 7.4, 12.5, 2027-01-08 14:05, new battery",
+    "R08 48.01140 -12.25851 replaces R09",
+  ])
+
+  expect rows(tab) == ["1 7 Comes from the boat.", "2 8 Comes from the boat."]
+  expect final_findings(tab)
+    == ["Closed in 10 of 27 conditions, but in each a single lost receiver could open it."]
+  tab.click(use_them)
+  expect shown_plan(tab) == example + [(7, 216, 41), (8, 222, 97)]
+}
