@@ -145,3 +145,57 @@ test "what Copy writes reads back, in every row and column and for every receive
       == List.filled_by(14, i => at(i + 1, places[i].0, places[i].1))
   }
 }
+
+type Form = with_marks | bare_minutes | with_minus | with_letters
+type Gap = space | tab | comma | comma_and_space | no_break_space
+
+// A position that's well inside the chart, or else a degree to its north.
+data Written { form: Form, gap: Gap, north: u8, west: u8, is_on_chart: Bool }
+
+fn text_of(gap: Gap) -> Str {
+  match gap {
+    :space => " "
+    :tab => "\t"
+    :comma => ","
+    :comma_and_space => ", "
+    :no_break_space => "\u{a0}"
+  }
+}
+
+fn Written.text(self) -> Text {
+  (north, west, gap) = (@north.zero_pad(3), @west.zero_pad(3), text_of(@gap))
+  degrees = if @is_on_chart { 48 } else { 49 }
+  match @form {
+    :with_marks => "{degrees}°01.{north}' N{gap}012°15.{west}' W"
+    :bare_minutes => "{degrees} 1.{north}n{gap}12 15.{west}w"
+    :with_minus => "{degrees}.01{north}{gap}-12.25{west}"
+    :with_letters => "{degrees}.01{north}° N{gap}12.25{west} W"
+  }
+}
+
+// None of these makes a position on the chart, with each other or with half of a written one.
+const notes: List<Text> = ["R08", "8", "7.4 m", "12.5", "2027-01-08 14:05", "new battery", ",", "é"]
+type Note = Int where 0 <= it < 8
+type Column = note(Note) | position(Written)
+
+test "a line is one position exactly when none of its further columns is another on the chart" (
+  first: Written,
+  further: List<(Gap, Column)>,
+) {
+  alone = "R07 {first.text()}"
+  var line = copy alone
+  for (gap, column) in further {
+    line += text_of(gap)
+    line += match column {
+      :note(it) => notes[it]
+      :position(it) => it.text()
+    }
+  }
+
+  expect only_entry(alone) is :position(_, place) and (place is not none) == first.is_on_chart
+  if further.any(((_, column)) => column is :position(it) and it.is_on_chart) {
+    expect only_entry(line) is not :position(_, _)
+  } else {
+    expect only_entry(line) == only_entry(alone)
+  }
+}
