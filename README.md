@@ -90,8 +90,7 @@ refused, and so is a file that isn't UTF-8. A refused file leaves the box as it 
 to the square that holds it, and **the verdict is for that square's middle, up to 18 m away.**
 
 **A list** has a name, a latitude and a longitude on each line, separated by tabs, spaces or a comma.
-Further columns are ignored. Blank lines and Copy's heading are skipped, and any other line can't be
-read.
+Blank lines and Copy's heading are skipped, and any other line can't be read.
 
     R01 48°01.431' N 012°15.629' W
     r5, 48.01140, -12.25851, new battery
@@ -102,17 +101,23 @@ read.
 - Nothing is guessed. So it can't read seconds, a minus with a hemisphere, minutes without one, a
   longitude that comes first, an empty column between two commas, or an angle that has a comma or a
   tab in it.
+- **A line can't have two positions.** If its further columns give a latitude and then a longitude
+  that can be read and are on the chart, with or without a name, its row says so. It isn't split.
+- **Other further columns are ignored.** That includes a second position that's off the chart or in
+  a form that can't be read, as with seconds, or with a bracket or a full stop against it.
 
 **GPX** is text that begins with `<`. Each waypoint named like `R07` or `r7` is an entry, and the
-others are skipped and counted. Tracks, routes and extensions are ignored. It's refused whole if
-it's cut short or malformed, which includes a waypoint that's out of place or has two names, text
-between the waypoints, and a DOCTYPE with declarations of its own.
+others are skipped and counted. Tracks, routes and extensions are ignored, and a waypoint inside a
+track or an extension is ignored too, and isn't counted. It's refused whole if it's cut short or
+malformed, which includes a waypoint that's otherwise out of place or has two names, text between
+the waypoints, and a DOCTYPE with declarations of its own.
 
 **The preview** follows the text and the current plan, and has a row for each entry. That says how
 far the receiver would move, or that it comes from the boat, or else gives the first of these: it
-can't be read, there's no such receiver, an earlier entry gave that receiver, or a drop there would
-be refused. Spacing is judged only when no entry has one of those problems, and on the plan as it
-would end up. An entry that's too close names the lowest-numbered mooring that it would foul.
+can't be read, its line has more than one position, there's no such receiver, an earlier entry gave
+that receiver, or a drop there would be refused. Spacing is judged only when no entry has one of
+those problems, and on the plan as it would end up. An entry that's too close names the
+lowest-numbered mooring that it would foul.
 
 Receivers that aren't listed stay, unless "Bring the others aboard" is ticked. With at least one
 entry and no problem, the preview grades the plan that would result, and it can be used. That's one
@@ -123,6 +128,7 @@ change, which is saved and undone like a move. These always hold:
 - Reading does just what the preview showed, or nothing. It never uses half a list, or leaves a
   mooring where a drop would be refused.
 - No line that might be a position is passed over in silence.
+- A line that gives two readable positions on the chart is never used as one.
 
 ## The model
 

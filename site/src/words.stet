@@ -76,6 +76,7 @@ pub fn preview_row(row: Row) -> Text {
     :moves(distance) => "Moves {distance} m."
     :from_boat => "Comes from the boat."
     :problem(:unreadable) => "This can't be read."
+    :problem(:several_positions) => "This line has more than one position."
     :problem(:no_such_receiver) => "There's no such receiver."
     :problem(:repeated(receiver)) => "An earlier entry gave receiver {receiver}."
     :problem(:refused(reason)) => why(reason)

@@ -49,10 +49,33 @@ fn entry_in(line: Str) -> Entry? {
   _ = input.eat("R") or input.eat("r")
   number = input.eat_while(digits)
   if number.is_empty() { return none }
+  (latitude, longitude) = try eat_position(edit input)
+  receiver = receiver_numbered(number)
+  if has_position_on_chart(input) { return :several_positions(receiver) }
+  :position(receiver, positions.square_holding(latitude, longitude))
+}
+
+// Reads a separator, a latitude and a longitude.
+fn eat_position(edit input: Scanner) -> (WrittenAngle, WrittenAngle)? {
   latitude = try eat_column(edit input, :north_south)
   longitude = try eat_column(edit input, :east_west)
-  if not is_at_column_end(input) { return none }
-  :position(receiver_numbered(number), positions.square_holding(latitude, longitude))
+  if is_at_column_end(input) { (latitude, longitude) } else { none }
+}
+
+// Any two numbers, such as a depth and a temperature, are a position somewhere in the world.
+fn has_position_on_chart(take columns: Scanner) -> Bool {
+  while not columns.is_at_end() {
+    var ahead = copy columns
+    if eat_position(edit ahead) is some((latitude, longitude))
+        and positions.square_holding(latitude, longitude) is not none {
+      return true
+    }
+
+    _ = eat_separator(edit columns)
+    _ = columns.eat_chars_while(it => not ends_column(it))
+  }
+
+  false
 }
 
 pub fn receiver_numbered(number: Str) -> Receiver? { Receiver.of(try number.to_int()) }
@@ -115,6 +138,7 @@ fn eat_hemisphere(edit input: Scanner) -> Hemisphere? {
 // Mail often has no-break spaces.
 fn is_space(c: Char) -> Bool { c is ' ' | '\u{a0}' | '\u{2009}' | '\u{202f}' }
 fn is_gap(c: Char) -> Bool { c == '\t' or is_space(c) }
+fn ends_column(c: Char) -> Bool { c == ',' or is_gap(c) }
 
 fn skip_spaces(edit input: Scanner) { _ = input.eat_chars_while(is_space) }
 
@@ -128,5 +152,5 @@ fn eat_separator(edit input: Scanner) -> Bool {
 
 fn is_at_column_end(input: Scanner) -> Bool {
   next = input.peek() else return true
-  next == ',' or is_gap(next)
+  ends_column(next)
 }

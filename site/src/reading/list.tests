@@ -194,8 +194,23 @@ test "a line is one position exactly when none of its further columns is another
 
   expect only_entry(alone) is :position(_, place) and (place is not none) == first.is_on_chart
   if further.any(((_, column)) => column is :position(it) and it.is_on_chart) {
-    expect only_entry(line) is not :position(_, _)
+    expect only_entry(line) == :several_positions(7)
   } else {
     expect only_entry(line) == only_entry(alone)
   }
+}
+
+test "a second position is found whatever is wrong with the first, and after a megabyte of notes" {
+  second = "48.01140 -12.25851"
+  expect only_entry("R15 0.5 -0.5 {second}") == :several_positions(none)
+  expect only_entry("R07 {second} {second}") == :several_positions(7)
+  expect only_entry("R07 48.024 -12.26053 7.4 mR08 {second}") == :several_positions(7)
+  expect only_entry("R07 48.024 -12.26053R08 {second}") == :unreadable
+  expect only_entry("R07 48.024 -12.26053 {each("48 ", ",,,", "   ").repeat(333_000)}{second}")
+    == :several_positions(7)
+}
+
+test "a second position that couldn't be read on a line of its own is ignored" {
+  further = each(`48°01'26.4" N 012°15'37.9" W`, "(48.01140 -12.25851)", "-12.25851 48.01140")
+  expect only_entry("R07 48.024 -12.26053 {further}") == at(7, 216, 41)
 }

@@ -3,8 +3,16 @@ import ./grid { Square }
 import ./plan { Receiver }
 
 // `receiver` is none if there's no such receiver, and `place` is none if it's off the chart.
-pub type Entry = unreadable | position(receiver: Receiver?, place: Square?)
+pub type Entry =
+  | unreadable
+  | several_positions(receiver: Receiver?)
+  | position(receiver: Receiver?, place: Square?)
 
-pub fn Entry.gives(self, receiver: Receiver) -> Bool {
-  self is :position(given, _) and given == receiver
+pub fn Entry.receiver(self) -> Receiver? {
+  match self {
+    :unreadable => none
+    :several_positions(given) | :position(given, _) => given
+  }
 }
+
+pub fn Entry.gives(self, receiver: Receiver) -> Bool { @receiver() == receiver }

@@ -4,7 +4,13 @@ import ./entry { Entry }
 import ./grid { Square, square_meters }
 import ./plan { Mooring, Plan, Receiver, Refusal, are_too_close, receiver_count, would_foul }
 
-pub type Problem = unreadable | no_such_receiver | repeated(Receiver) | refused(Refusal)
+pub type Problem =
+  | unreadable
+  | several_positions
+  | no_such_receiver
+  | repeated(Receiver)
+  | refused(Refusal)
+
 pub type Row = moves(meters: Int) | from_boat | problem(Problem)
 
 // What becomes of the receivers that aren't listed.
@@ -83,6 +89,7 @@ pub fn Preview.of(chart: Chart, layout: Plan, entries: [Entry], others: Others) 
 spec fn tells_of(row: Row, chart: Chart, layout: Plan, entries: [Entry], i: Int) -> Bool {
   require 0 <= i < entries.size
 
+  if entries[i] is :several_positions(_) { return row == :problem(:several_positions) }
   :position(named, place) = entries[i] else return row == :problem(:unreadable)
   receiver = named else return row == :problem(:no_such_receiver)
   if any earlier in 0..i { entries[earlier].gives(receiver) } {
@@ -181,6 +188,7 @@ fn rows_before_spacing(chart: Chart, layout: Plan, entries: [Entry]) -> List<Row
   firsts = List.filled_by(receiver_count, i => entries.find_where(it => it.gives(i + 1)))
   List.filled_by(entries.size, i => match entries[i] {
     :unreadable => :problem(:unreadable)
+    :several_positions(_) => :problem(:several_positions)
     :position(none, _) => :problem(:no_such_receiver)
     :position(some(receiver), _) if firsts[receiver - 1] != i => :problem(:repeated(receiver))
     :position(some(receiver), place) => row_for(chart, layout.mooring(receiver), place)

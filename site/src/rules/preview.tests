@@ -41,6 +41,18 @@ test "each entry gives the first of its problems, and then spacing isn't judged"
   ]
 }
 
+test "more than one position comes before any other problem, and still gives its receiver" {
+  chart = strips()
+  entries = [
+    at(2, 60), :several_positions(2), :several_positions(none), :several_positions(1), at(1, 70),
+  ]
+
+  several = Row.problem(:several_positions)
+  preview = Preview.of(chart, plan_of(chart, [(40, 50)]), entries, :stay)
+  expect preview.rows == [:from_boat, several, several, several, :problem(:repeated(1))]
+  expect preview.outcome is none
+}
+
 test "a move is given to the nearest meter" {
   chart = strips()
   layout = plan_of(chart, [(40, 50), (50, 50), (60, 50), (4, 0)])

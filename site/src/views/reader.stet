@@ -118,7 +118,7 @@ view Rows(found: Reading, rows: [Row]) {
       row = rows.get(place.index) else return
       match field {
         "label" => "{found.labels[place.index]}"
-        "receiver" => if found.entries[place.index] is :position(some(receiver), _) { "{receiver}" }
+        "receiver" => if found.entries[place.index].receiver() is some(receiver) { "{receiver}" }
         else => <span class.danger={is_problem(row)}>{words.preview_row(row)}</span>
       }
     }
