@@ -3,6 +3,7 @@ import ./page_helpers {
   double_gate, moorings, notices, numbered, open_on, open_with, save_of, shown_plan, shows_ranges,
   store_ranges, verdict,
 }
+import ./views/reader_helpers { enter, use_them }
 
 with test_tabs
 
@@ -111,6 +112,30 @@ test "a save that can't be read gives an empty chart and a notice, and its text 
   tab.press("enter")
   expect moorings(tab) == ["6"] and notices(tab).is_empty()
   expect tab.stored(:unsent, "moorings.unread") == text
+}
+
+const example_lines: List<Text> = [
+  "R01 48°01.197' N 012°15.672' W",
+  "R02 48°00.616' N 012°15.510' W",
+  "R03 48°00.306' N 012°15.833' W",
+  "R04 48°01.170' N 012°14.744' W",
+]
+
+test "the example's moorings are saved over a save that can't be read, and so is undoing that" {
+  set_time_limit(120s)
+  undoes = each(false, true)
+  text = `[{"receiver":1,"x":2`
+  tab = open_on(text)
+  expect moorings(tab).is_empty() and notices(tab).size == 1
+  enter(tab, example_lines.map(it => it[..]))
+  tab.click(use_them)
+  expect notices(tab).is_empty() and tab.stored(:unsent, "moorings.unread") == text
+  if undoes { tab.click("Undo") }
+
+  expected = if undoes { [] } else { reader_helpers.example }
+  expect shown_plan(tab) == expected
+  tab.reload()
+  expect shown_plan(tab) == expected and notices(tab).is_empty()
 }
 
 test "an open page keeps its plan if the save is damaged, and its next change mends that" {
