@@ -1,3 +1,4 @@
+import random
 import test_tabs { BrowserTab, TabStorageArea, css, open_tab }
 import ./page_helpers {
   double_gate, moorings, notices, numbered, open_on, open_with, save_of, shown_plan, shows_ranges,
@@ -127,7 +128,7 @@ test "the example's moorings are saved over a save that can't be read, and so is
   text = `[{"receiver":1,"x":2`
   tab = open_on(text)
   expect moorings(tab).is_empty() and notices(tab).size == 1
-  enter(tab, example_lines.map(it => it[..]))
+  enter(tab, [example_lines.join("\n")])
   tab.click(use_them)
   expect notices(tab).is_empty() and tab.stored(:unsent, "moorings.unread") == text
   if undoes { tab.click("Undo") }
@@ -136,6 +137,54 @@ test "the example's moorings are saved over a save that can't be read, and so is
   expect shown_plan(tab) == expected
   tab.reload()
   expect shown_plan(tab) == expected and notices(tab).is_empty()
+}
+
+type Change = read_example | read_first_two | clear | undo | redo
+
+fn make(tab: BrowserTab, change: Change) {
+  button = match change {
+    :read_example | :read_first_two => {
+      enter(tab, [example_lines[..if change == :read_example { 4 } else { 2 }].join("\n")])
+      tab.click("Bring the others aboard")
+      use_them
+    }
+    :clear => "Clear the chart"
+    :undo => "Undo"
+    :redo => "Redo"
+  }
+
+  if tab.is_enabled(button) { tab.click(button) }
+}
+
+test "whatever was saved, and whatever then damages it, each change saves the plan that's shown" {
+  set_time_limit(240s)
+  area = each(TabStorageArea.unsent, :local)
+  tab = open_tab("/")
+  var chance = random.new(u64(Int(area)))
+  for found in [none, some("["), some("null"), some(save_of([(5, 216, 49), (15, 0, 0)]))] {
+    tab.store(:unsent, "moorings", none)
+    tab.store(area, "moorings", found)
+    tab.reload()
+
+    // The example and the empty plan can both stand in for a save, so those are the ones to doubt.
+    for change in [Change.read_example, :clear]
+        + List.filled_by(4, _ => Change.all[chance.below(5)]) {
+      before = shown_plan(tab)
+      make(tab, change)
+      if shown_plan(tab) != before {
+        expect tab.stored(:unsent, "moorings") == save_of(shown_plan(tab))
+        expect notices(tab).is_empty()
+      }
+
+      if change == :read_example { expect shown_plan(tab) == reader_helpers.example }
+      if chance.below(2) == 0 { tab.store(:unsent, "moorings", "\{") }
+    }
+
+    make(tab, :read_first_two)
+    make(tab, :read_example)
+    tab.reload()
+    expect shown_plan(tab) == reader_helpers.example and notices(tab).is_empty()
+  }
 }
 
 test "an open page keeps its plan if the save is damaged, and its next change mends that" {
