@@ -24,17 +24,29 @@ pub var chosen = Conditions { weather: :calm, tide: 50 }
 var history = undo.History<Plan>.new()
 
 // Only :unsent outlasts a browser that's killed. Undo would erase what another tab has done, so its
-// changes end this tab's history.
-live saved = storage.slot("moorings", example, area: :unsent, on.outside_change: @history.clear())
+// changes end this tab's history. A slot doesn't write a value that it thinks it has, so its
+// default is none, which no plan is.
+live saved = storage.slot(
+  "moorings",
+  none,
+  from_text: moorings_in,
+  area: :unsent,
+  on.outside_change: @history.clear(),
+)
+
+// The text "null" is a save that can't be read, and isn't the lack of one.
+fn moorings_in(text: Str) -> List<SavedMooring>?? {
+  some(some(try json.try_decode<List<SavedMooring>>(text)))
+}
 
 // Earlier versions saved the plan here. It's never written, and is read until there's a newer save.
 live older = storage.slot("moorings", example)
-live is_unreadable = @saved.is_unreadable or (@saved.found is none and @older.is_unreadable)
+live is_unreadable = @saved.is_unreadable or (@saved.value is none and @older.is_unreadable)
 
 // No other plan stands in for a save that can't be read, since it could be taken for that one.
 var opened_unreadable = @is_unreadable
 live stand_in: List<SavedMooring> = if @opened_unreadable { [] } else { @older.found else example }
-live saved_entries = @saved.found else @stand_in
+live saved_entries = @saved.value else @stand_in
 
 // The plan that's shown is rebuilt from what's saved, so the claims below are about that.
 pub live layout = saving.restore(@chart, @saved_entries)
@@ -150,4 +162,4 @@ fn change_to(next: Plan) {
   save(saving.entries_of(next))
 }
 
-fn save(entries: List<SavedMooring>) { @saved.set(entries) }
+fn save(take entries: List<SavedMooring>) { @saved.set(entries) }
