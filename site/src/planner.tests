@@ -85,6 +85,24 @@ test "planning goes on when the browser has no room to save" {
   expect moorings(tab) == ["1", "3", "4"]
 }
 
+test "after each change that can't be saved the page says so, until one can be" {
+  set_time_limit(120s)
+  tab = open_tab("/")
+  if each(false, true) { tab.store(:unsent, "moorings", "[") }
+  tab.set_storage_full(true)
+  for button in ["Clear the chart", "Undo", "Redo"] {
+    tab.click(button)
+    expect tab.screen().contains("couldn't be saved")
+    if tab.is_visible("Dismiss") { tab.click("Dismiss") }
+  }
+
+  tab.set_storage_full(false)
+  tab.click("Undo")
+  expect not tab.screen().contains("couldn't be saved") and notices(tab).is_empty()
+  tab.reload()
+  expect moorings(tab) == ["1", "2", "3", "4"] and notices(tab).is_empty()
+}
+
 test "one bad entry in a save costs only that mooring, and the page says so" {
   set_time_limit(120s)
   bad = each(
