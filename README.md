@@ -43,6 +43,14 @@ The plan is saved in the browser, where it outlasts a crash, and each change can
 weather, the tide and the undo history start afresh at a reload. With the usual ranges, fourteen
 receivers are enough to close the gate in all 27 conditions with any one of them lost.
 
+If a change can't be saved, as when the browser's storage is full, a notice above the chart says so
+until one can be. These always hold:
+
+- A mooring moves only when you mean to move that one, and never because you scrolled or closed a
+  dialog.
+- After any change, the plan that's shown is the one that a reload brings back, unless the page says
+  that it couldn't be saved.
+
 A first visit begins with four example moorings. If the save is damaged, a notice above the chart
 says so until the next change replaces it:
 

@@ -68,6 +68,9 @@ pub live damage: Damage? = {
   }
 }
 
+// Stet's own notice of this comes only once, however many more changes fail.
+pub live is_unsaved = @saved.has_failed
+
 // The ranges have a slot of their own, so that neither a change to them nor damage can reach the
 // plan or its history.
 live saved_ranges = storage.slot("ranges", some(usual_ranges), from_text: ranges_in, area: :unsent)

@@ -79,6 +79,11 @@ pub view DamageNotice() {
       }
     </p>
   }
+  if planner.is_unsaved {
+    <p class="damage alert warning" role="alert">
+      "This plan couldn't be saved, so a reload would lose your changes."
+    </p>
+  }
   if planner.are_ranges_unusable {
     <p class="damage alert warning" role="alert">
       "The saved ranges couldn't be used, so the usual ones apply. Press Ranges to enter yours again."
