@@ -75,8 +75,7 @@ for each. "Usual ranges" only fills the boxes, and nothing changes until "Use th
 
 - A range is a whole number of meters from 50 to 800, written in figures with no unit or decimals.
 - **Worse weather can't have a longer range,** though it can have the same one. Otherwise it could
-  close an open gate, which the page promises that it never does. This is a question for the owner,
-  since the request for ranges didn't mention their order.
+  close an open gate, which the page promises that it never does.
 - Figures that can't be used are refused with the first reason, and all three ranges stay.
 - The ranges are saved apart from the plan, in `:unsent` too, and another tab follows them. Boxes
   that are open there keep what's in them.
@@ -93,9 +92,10 @@ These always hold:
 
 ## Reading positions
 
-Type or paste into the box, or open a file, whose text fills it. Over 1 MB (1,000,000 bytes) is
-refused, and so is a file that isn't UTF-8. A refused file leaves the box as it was. A position goes
-to the square that holds it, and **the verdict is for that square's middle, up to 18 m away.**
+Read positions opens empty each time. Type or paste into the box, or open a file, whose text fills
+it. Over 1 MB (1,000,000 bytes) is refused, and so is a file that isn't UTF-8. A refused file leaves
+the box as it was. A position goes to the square that holds it, and **the verdict is for that
+square's middle, up to 18 m away.**
 
 **A list** has a name, a latitude and a longitude on each line, separated by tabs, spaces or a comma.
 Blank lines and Copy's heading are skipped, and any other line can't be read.
@@ -129,7 +129,8 @@ lowest-numbered mooring that it would foul.
 
 Receivers that aren't listed stay, unless "Bring the others aboard" is ticked. With at least one
 entry and no problem, the preview grades the plan that would result, and it can be used. That's one
-change, which is saved and undone like a move. These always hold:
+change, which is saved and undone like a move, or no change if it's the plan that's already shown.
+These always hold:
 
 - Whatever Copy or Download GPX writes reads back as exactly that plan, over any other, with the
   others brought aboard.
@@ -214,7 +215,8 @@ Reading positions. An *entry* is the receiver and the square that a line or a wa
 - **A plan's own entries give exactly that plan,** over any other, with the others brought aboard
   (preview.stet). That Copy and Download GPX write text that gives those entries is only tested.
 - **No line of a list is skipped,** unless it's blank or is taken for the heading (list.stet). Finding
-  the lines and the heading is only tested, and so is that no waypoint in GPX is missed.
+  the lines and the heading is only tested, and so are finding a second position on a line, and that
+  no waypoint in GPX is missed.
 
 Rebuilding a saved plan, previewing entries, working out what's heard, and finding a gate's grade and
 weak links always finish without crashing. For the rest, that's only tested. This includes reading
@@ -243,10 +245,14 @@ step of the smoothing is checked too, and is skipped if it would leave unheard w
   by about one.
 - That the shipping lane in the rules is the one that's drawn, and which passage the verdict names.
 - Dragging, touch, the keys, interrupted moves, clearing the chart, undo and a second tab.
+- Which buoy a press means, at each zoom, and that a swipe from an empty place in the rack scrolls.
+  A pen on a touch screen has been tried only by hand, and emulated.
+- That the second of a double click or tap on any dialog changes nothing behind it. A mouse that
+  allows over half a second has been tried only by hand.
 - That the chart fills its frame and follows the keys, and that no pan, pinch or tap on a buoy
   changes the plan.
-- The browser's storage, a save that can't be read, and the notices about damage. No test kills the
-  browser, which has been tried only by hand.
+- The browser's storage, a save that can't be read, the notices about damage, and that each change is
+  saved or said not to be. No test kills the browser, which has been tried only by hand.
 - The text of the positions: the table, the copy and the GPX file. A whole file is compared line by
   line, and the printed positions are within 2 m in every row and column. No chart plotter has been
   tried.
@@ -263,11 +269,13 @@ step of the smoothing is checked too, and is skipped if it would leave unheard w
 In site/src, rules/ has the model and its proofs, estuary/ invents the chart, drawing/ turns squares
 into SVG paths, reading/ turns a list or GPX into entries, and views/ has the markup. The page's
 state is in planner.stet (the plan and the ranges), hand.stet (a receiver being moved), fish.stet,
-losses.stet and outlook.stet. reading/xml.stet is there because this copy of Stet has no XML library.
+losses.stet and outlook.stet. aim.stet says which buoy a press means. reading/xml.stet is there
+because this copy of Stet has no XML library.
 
 The page uses Stet's look, icons, zoomable, data_table, undo, dialog, toasts, tooltips, shortcuts
 and the file button from uploads, whose queue it doesn't need, as nothing is sent. It leaves out
 tabs, since the verdict, the tiles and the weak links are read together.
 extra/gestures tells a click on the chart from a pan. It's made to move a whole picture, so buoys are
 dragged by plain pointer handlers. Zoomable would take over a finger that's dragging one, so it
-doesn't hear a pinch that begins on a buoy, and views/board.stet applies that to its zoom.
+doesn't hear a pinch that begins on a buoy, and views/board.stet applies that to its zoom. Its `Taps`
+isn't used for a double click on a dialog, since that knows of the second only once it's lifted.
