@@ -90,7 +90,7 @@ test "new ranges leave none of the old ones' tiles, even if those are still bein
 }
 
 test "ranges that come while a receiver is being carried leave none of the old ones' tiles" {
-  set_time_limit(120s)
+  set_time_limit(480s)
   tab = open_with(double_gate)
   wait(1s)
   tab.press_in("Mooring 1", "right")

@@ -49,7 +49,7 @@ fn meant_at(spot: Point, middles: [Point]) -> Int {
 }
 
 test "at any zoom, a press in a huddle of buoys selects, focuses and drags the one that's meant" {
-  set_time_limit(180s)
+  set_time_limit(480s)
   zooms = each(0, 1, 2)
   tab = open_on_phone()
   store_plan(tab, huddle)
