@@ -43,8 +43,8 @@ The plan is saved in the browser, where it outlasts a crash, and each change can
 weather, the tide and the undo history start afresh at a reload. With the usual ranges, fourteen
 receivers are enough to close the gate in all 27 conditions with any one of them lost.
 
-If a change can't be saved, as when the browser's storage is full, a notice above the chart says so
-until one can be. These always hold:
+If a change to the plan can't be saved, as when the browser's storage is full, a notice above the
+chart says so until one can be. These always hold:
 
 - A mooring moves only when you mean to move that one, and never because you scrolled or closed a
   dialog.
@@ -129,8 +129,8 @@ lowest-numbered mooring that it would foul.
 
 Receivers that aren't listed stay, unless "Bring the others aboard" is ticked. With at least one
 entry and no problem, the preview grades the plan that would result, and it can be used. That's one
-change, which is saved and undone like a move, or no change if it's the plan that's already shown.
-These always hold:
+change, which is saved and undone like a move, or no change if it's the plan that's already shown,
+even over a damaged save. These always hold:
 
 - Whatever Copy or Download GPX writes reads back as exactly that plan, over any other, with the
   others brought aboard.
@@ -153,13 +153,20 @@ The chart is 8 km by 5.5 km, in squares of 25 m. The river is its west edge and 
   in the shipping lane, and off the chart. Anywhere else, it's refused as too shallow in less than
   0.5 m at the lowest tide, whatever tide is chosen, or else if it's less than 100 m from another.
 
+## Known limits
+
+- A tile's tooltip can be out of date while the mouse rests on it.
+- In high contrast, an open tile looks like the safest one, and weak links aren't amber.
+- Decimal commas, "W." and "West" can get "That's off the chart."
+- The lasting notice of a failed save is for the plan alone. Ranges that can't be saved get only a
+  passing message.
+
 ## What's proved
 
 These hold in that model for any chart, plan, ranges, weather and tide. **The proofs cover the rules,
 and stop short of the browser.** It's only tested which receiver and place a click or a finger means,
 that the browser keeps a save and gives it back, and that the page draws and words each answer
-rightly. REVIEWS.md lists the bugs that are known. The claims in planner.stet also rest on Stet's
-experimental model of a page.
+rightly. The claims in planner.stet also rest on Stet's experimental model of a page.
 
 The verdict:
 
