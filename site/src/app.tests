@@ -1,6 +1,8 @@
 import test_tabs { css, open_tab, wait }
 import ./drawing/paths { covers }
-import ./page_helpers { drawn_thread, glows_at, open_with, path_of, set_weather, verdict }
+import ./page_helpers {
+  drawn_thread, glows_at, open_on_phone, open_with, path_of, set_weather, verdict,
+}
 import ./point { Point }
 
 with test_tabs
@@ -88,8 +90,7 @@ test "the help gives the model's figures, and closes" {
 }
 
 test "the page fits a phone" {
-  tab = open_tab("/")
-  tab.resize(360, 740)
+  tab = open_on_phone(width: 360, height: 740)
   expect not tab.overflows_horizontally(css("html"))
 }
 

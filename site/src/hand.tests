@@ -1,9 +1,9 @@
 import random
 import test_tabs { BrowserTab, css }
 import ./page_helpers {
-  carry, double_gate, drawn_at, drop_at, land, numbered, open_on_phone, open_planner, pixels_to,
-  point_at_square, set_weather, shown_as_selected, shown_plan, slide, spot_of, spot_of_square,
-  store_plan, swipe, verdict,
+  carry, click_square, double_gate, drawn_at, drop_at, land, numbered, open_on_phone, open_planner,
+  pixels_to, point_at_square, set_weather, shown_as_selected, shown_plan, slide, spot_of,
+  spot_of_square, store_plan, swipe, verdict,
 }
 import ./point { Point }
 
@@ -125,9 +125,7 @@ test "a click on a receiver and one on the chart moor it, and another click does
   tab = open_planner()
   tab.click("Receiver 7")
   for x in [140, 100] {
-    point_at_square(tab, x, 60)
-    tab.pointer_down()
-    tab.pointer_up()
+    click_square(tab, x, 60)
     expect drawn_at(tab, 7) == (140, 60)
   }
 
@@ -223,8 +221,7 @@ test "a receiver that's taken over from the keys can stray off the chart and com
 }
 
 test "a mooring can be dropped on a boat that has to be scrolled into view" {
-  tab = open_planner()
-  tab.resize(880, 500)
+  tab = open_planner(width: 880, height: 500)
   carry(tab, "Mooring 3", 206, 128)
   tab.scroll_by("Mooring 3", 0.0, 290.0)
   tab.point_at(css("#deck"), 600.0, 30.0)
@@ -252,8 +249,7 @@ fn wander_from(tab: BrowserTab, source: Source) {
 test "what a drag does depends on its two ends, and not on the way between them" {
   set_time_limit(120s)
   source = each(Source.rack, :empty_slot, :water, :keys)
-  tab = open_planner()
-  tab.resize(880, 500)
+  tab = open_planner(width: 880, height: 500)
   before = shown_plan(tab)
   others = before.filter(it => it.0 != source.receiver)
 
@@ -373,8 +369,7 @@ test "a mouse drags a mooring by its empty place in the rack" {
 test "a swipe that begins on no receiver scrolls the page, and leaves the plan and the selection" {
   set_time_limit(180s)
   width = each(390, 700)
-  tab = open_planner()
-  tab.resize(width, 800)
+  tab = open_on_phone(width: width)
   store_plan(tab, double_gate[..13])
   tab.tap("Receiver 14")
 

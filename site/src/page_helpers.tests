@@ -39,18 +39,28 @@ pub fn glows_at(tab: BrowserTab, receiver: Int, x: Int, y: Int) -> Bool {
 
 pub fn drawn_thread(tab: BrowserTab) -> List<Point> { points_of(path_of(tab, ".thread")) }
 
-// Opens the page in a window that has room for all of it.
-pub fn open_planner() -> BrowserTab {
-  tab = open_blank_tab()
-  tab.resize(1400, 900)
-  tab.set_reduced_motion(true)
-  tab.visit("/")
-  tab
+// Opens the page in Chromium, with no animations, for a test that points at things or measures
+// them. The usual size has room for all of it. Other tests are quicker with `open_tab`.
+pub fn open_planner(width: Int = 1400, height: Int = 900) -> BrowserTab {
+  show_page(open_blank_tab(), width, height)
 }
 
-pub fn open_on_phone() -> BrowserTab {
-  tab = open_planner()
-  tab.resize(390, 800)
+// The page's own styles go by its width alone, and fingers work in any window. A touch screen is
+// for a test of whether a dialog's controls fit, since Stet's look may size those for a finger.
+pub fn open_on_phone(
+  width: Int = 390,
+  height: Int = 800,
+  has_touch_screen: Bool = false,
+) -> BrowserTab {
+  tab = open_blank_tab()
+  if has_touch_screen { tab.add_touch_screen() }
+  show_page(tab, width, height)
+}
+
+fn show_page(tab: BrowserTab, width: Int, height: Int) -> BrowserTab {
+  tab.resize(width, height)
+  tab.set_reduced_motion(true)
+  tab.visit("/")
   tab
 }
 
@@ -89,6 +99,23 @@ pub fn swipe(tab: BrowserTab, from: Point, east: F64 = 0.0, north: F64 = 0.0) {
   tab.finger_up()
 }
 
+pub type Pointer = mouse | finger
+
+// Clicks or taps whatever is at a spot, whether or not a dialog is open.
+pub fn press_at(tab: BrowserTab, pointer: Pointer, spot: Point) {
+  front = css(if tab.count(css("dialog")) > 0 { "dialog" } else { "main" })
+  (whole, box) = (tab.bounding_box(css("main")), tab.bounding_box(front))
+  (x, y) = (spot.x + whole.x - box.x, spot.y + whole.y - box.y)
+  if pointer == :finger {
+    tab.finger_down(front, x, y)
+    tab.finger_up()
+  } else {
+    tab.point_at(front, x, y)
+    tab.pointer_down()
+    tab.pointer_up()
+  }
+}
+
 // Where the middle of a square is, in pixels from the chart's corner.
 pub fn pixels_to(tab: BrowserTab, x: Int, y: Int) -> (F64, F64) {
   scale = tab.bounding_box(css("#chart")).width / 320.0
@@ -98,6 +125,12 @@ pub fn pixels_to(tab: BrowserTab, x: Int, y: Int) -> (F64, F64) {
 pub fn point_at_square(tab: BrowserTab, x: Int, y: Int) {
   (left, top) = pixels_to(tab, x, y)
   tab.point_at(css("#chart"), left, top)
+}
+
+pub fn click_square(tab: BrowserTab, x: Int, y: Int) {
+  point_at_square(tab, x, y)
+  tab.pointer_down()
+  tab.pointer_up()
 }
 
 pub fn carry(tab: BrowserTab, buoy: Str, x: Int, y: Int) {

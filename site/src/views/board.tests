@@ -1,8 +1,8 @@
 import random
 import test_tabs { BrowserTab, css }
 import ../page_helpers {
-  drawn_at, moorings, land, open_on_phone, open_planner, open_with, pixels_to, shown_plan, slide,
-  spot_of, spot_of_square,
+  drawn_at, land, moorings, open_on_phone, open_planner, open_with, pixels_to, press_at, shown_plan,
+  slide, spot_of, spot_of_square,
 }
 import ../point { Point }
 
@@ -72,8 +72,7 @@ test "a pan that ends where it began doesn't moor the selected receiver" {
 }
 
 test "a pinch whose second finger lands on a buoy zooms in, and leaves that mooring alone" {
-  tab = open_planner()
-  tab.resize(390, 800)
+  tab = open_on_phone()
   tab.finger_down(css("#frame"), 150.0, 120.0)
   tab.finger_down("Mooring 2", 8.0, 8.0, finger: 2)
   tab.finger_move(css("#frame"), 100.0, 120.0)
@@ -93,8 +92,7 @@ test "no pan or pinch changes the plan, and a tap still moors afterward" {
   water = (100, 140)
   buoy = (222, 102)
   starts: List<(Int, Int)> = each([water], [water, (140, 60)], [water, buoy], [buoy, water])
-  tab = open_planner()
-  tab.resize(390, 800)
+  tab = open_on_phone()
   places = starts.map(((x, y)) => pixels_to(tab, x, y))
 
   for mover in 0..starts.size {
@@ -115,9 +113,7 @@ test "no pan or pinch changes the plan, and a tap still moors afterward" {
 
   show_all(tab)
   tab.tap("Receiver 7")
-  (x, y) = pixels_to(tab, 140, 60)
-  tab.finger_down(css("#chart"), x, y)
-  tab.finger_up()
+  press_at(tab, :finger, spot_of_square(tab, 140, 60))
   expect drawn_at(tab, 7) == (140, 60)
 }
 

@@ -1,6 +1,6 @@
 import test_tabs { css }
 import ../estuary/estuary { sturry }
-import ../page_helpers { double_gate, open_with }
+import ../page_helpers { double_gate, open_on_phone, open_with, store_plan }
 import ../positions
 import ../rules/helpers { plan_of }
 
@@ -56,8 +56,8 @@ test "an empty plan has nothing to copy" {
 }
 
 test "no figure is cut off on a phone" {
-  tab = open_with([(205, 128)])
-  tab.resize(375, 740)
+  tab = open_on_phone(width: 375, height: 740)
+  store_plan(tab, [(205, 128)])
   tab.click("Positions")
   expect not tab.overflows_horizontally(css(".stations"))
 }

@@ -1,7 +1,7 @@
-import test_tabs { BrowserTab, css, open_blank_tab, open_tab, role, wait }
+import test_tabs { BrowserTab, css, open_tab, role, wait }
 import ../page_helpers {
-  double_gate, moorings, notices, numbered, open_planner, open_with, save_of, set_weather,
-  shown_plan, shown_summary, shows_ranges, verdict,
+  double_gate, moorings, notices, numbered, open_on_phone, open_planner, open_with, save_of,
+  set_weather, shown_plan, shown_summary, shows_ranges, verdict,
 }
 import ./reader_helpers { enter, example, final_findings, findings, use_them }
 
@@ -175,10 +175,7 @@ test "case 7: ranges that are cut short cost no mooring, and the notice goes onc
 
 test "case 8: on a phone, the boxes and the buttons can all be reached" {
   set_time_limit(120s)
-  tab = open_blank_tab()
-  tab.add_touch_screen()
-  tab.resize(390, 800)
-  tab.visit("/")
+  tab = open_on_phone(has_touch_screen: true)
   tab.tap("Ranges")
   fill(tab, "450", "350", "far")
   tab.tap("Use these ranges")

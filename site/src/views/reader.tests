@@ -1,6 +1,7 @@
-import test_tabs { css, open_blank_tab, open_tab, role, wait }
+import test_tabs { css, open_tab, role, wait }
 import ../page_helpers {
-  double_gate, drop_at, moorings, numbered, open_planner, open_with, save_of, shown_plan,
+  double_gate, drop_at, moorings, numbered, open_on_phone, open_planner, open_with, save_of,
+  shown_plan,
 }
 import ../reading/samples { plotter_file }
 import ./reader_helpers { box, enter, example, final_findings, findings, open_file, rows, use_them }
@@ -301,10 +302,7 @@ test "the same file can be opened again, after its text has been changed" {
 test "case 8: on a phone, the box, all 14 rows and the button can be reached" {
   set_time_limit(120s)
   text = copy_text()
-  tab = open_blank_tab()
-  tab.add_touch_screen()
-  tab.resize(390, 800)
-  tab.visit("/")
+  tab = open_on_phone(has_touch_screen: true)
   expect not tab.overflows_horizontally(css("html"))
   enter(tab, [text])
   for part in ["html", "dialog", ".rows", ".rows td", "textarea"] {

@@ -1,8 +1,8 @@
 import random
 import test_tabs { BrowserTab, css }
 import ../page_helpers {
-  double_gate, land, numbered, open_on_phone, shown_as_selected, shown_plan, slide, spot_of,
-  spot_of_square, store_plan, swipe,
+  double_gate, land, numbered, open_on_phone, press_at, shown_as_selected, shown_plan, slide,
+  spot_of, spot_of_square, store_plan, swipe,
 }
 import ../point { Point }
 
@@ -11,8 +11,7 @@ with test_tabs
 // Returns the receivers that are selected afterward.
 fn tap_beside(tab: BrowserTab, receiver: Int, east: F64 = 0.0, south: F64 = 0.0) -> List<Text> {
   middle = spot_of(tab, "Mooring {receiver}")
-  land(tab, 1, Point { x: middle.x + east, y: middle.y + south })
-  tab.finger_up()
+  press_at(tab, :finger, Point { x: middle.x + east, y: middle.y + south })
   shown_as_selected(tab)
 }
 
@@ -62,15 +61,7 @@ test "at any zoom, a press in a huddle of buoys selects, focuses and drags the o
     (near, angle, away) = (middles[turn % 6], chance.float() * 6.283, chance.float() * 13.0)
     spot = Point { x: near.x + away * angle.cos(), y: near.y + away * angle.sin() }
     meant = meant_at(spot, middles)
-    if turn < 12 {
-      land(tab, 1, spot)
-      tab.finger_up()
-    } else {
-      tab.point_at(css("main"), spot.x, spot.y)
-      tab.pointer_down()
-      tab.pointer_up()
-    }
-
+    press_at(tab, if turn < 12 { :finger } else { :mouse }, spot)
     expect shown_as_selected(tab) == ["{meant}"] and tab.is_focused("Mooring {meant}")
 
     // The buoy goes as far as the finger does, to within a square, so it doesn't jump to it.
@@ -92,8 +83,7 @@ test "midway between two buoys, a finger means the lower number" {
     for places in [[first, second], [second, first]] {
       store_plan(tab, places)
       tab.press("escape")
-      land(tab, 1, spot_of(tab, "Mooring 1").toward(spot_of(tab, "Mooring 2"), 0.5))
-      tab.finger_up()
+      press_at(tab, :finger, spot_of(tab, "Mooring 1").toward(spot_of(tab, "Mooring 2"), 0.5))
       expect shown_as_selected(tab) == ["1"]
     }
   }

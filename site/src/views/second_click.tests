@@ -1,8 +1,8 @@
 import random
 import test_tabs { BrowserTab, css, wait }
 import ../page_helpers {
-  open_on_phone, open_planner, point_at_square, shown_as_selected, shown_plan, shows_ranges,
-  spot_of, spot_of_square,
+  Pointer, click_square, open_on_phone, open_planner, press_at, shown_as_selected, shown_plan,
+  shows_ranges, spot_of, spot_of_square,
 }
 import ../point { Point }
 import ./reader_helpers { enter, example, use_them }
@@ -11,27 +11,9 @@ with test_tabs
 
 const seventh = "R07 48°01.440' N 012°15.632' W"
 
-type Pointer = mouse | finger
-
-// Clicks or taps whatever is at a spot, whether or not a dialog is open.
-fn press_at(tab: BrowserTab, pointer: Pointer, spot: Point) {
-  front = css(if tab.count(css("dialog")) > 0 { "dialog" } else { "main" })
-  (whole, box) = (tab.bounding_box(css("main")), tab.bounding_box(front))
-  (x, y) = (spot.x + whole.x - box.x, spot.y + whole.y - box.y)
-  if pointer == :finger {
-    tab.finger_down(front, x, y)
-    tab.finger_up()
-  } else {
-    tab.point_at(front, x, y)
-    tab.pointer_down()
-    tab.pointer_up()
-  }
-}
-
 test "a double click on Use these ranges moors nothing, and a click a second later does" {
   set_time_limit(120s)
-  tab = open_planner()
-  tab.resize(1920, 1080)
+  tab = open_planner(width: 1920, height: 1080)
   for button in ["Receiver 5", "Ranges"] { tab.click(button) }
   tab.type("Rough, m", "250")
   tab.double_click("Use these ranges")
@@ -39,9 +21,7 @@ test "a double click on Use these ranges moors nothing, and a click a second lat
   expect shown_plan(tab) == example and tab.is_disabled("Undo")
 
   wait(1s)
-  point_at_square(tab, 280, 110)
-  tab.pointer_down()
-  tab.pointer_up()
+  click_square(tab, 280, 110)
   expect shown_plan(tab) == example + [(5, 280, 110)]
 }
 
