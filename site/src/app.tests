@@ -1,7 +1,7 @@
-import test_tabs { css, open_tab, wait }
+import test_tabs { css, open_tab }
 import ./drawing/paths { covers }
 import ./page_helpers {
-  drawn_thread, glows_at, open_on_phone, open_with, path_of, set_weather, verdict,
+  drawn_thread, glows_at, open_on_phone, open_with, path_of, set_weather, verdict, wait_for_grades,
 }
 import ./point { Point }
 
@@ -52,7 +52,7 @@ test "on a first visit, the thread runs from river to sea through the gap off Be
 test "the example has no notice, is open in every condition, and has mooring 4 in a meter" {
   set_time_limit(120s)
   tab = open_tab("/")
-  wait(1s)
+  wait_for_grades()
   expect tab.count(css(".damage")) == 0 and tab.is_visible("Open in all 27 conditions.")
   tab.click("Positions")
   expect tab.texts(css("tbody td"))[12..] == ["R04", "48°01.170' N", "012°14.744' W", "1.0 m"]

@@ -1,5 +1,5 @@
 import test_tabs { BrowserTab, css, open_tab }
-import ./page_helpers { open_with, set_weather, verdict }
+import ./page_helpers { open_with, set_weather, verdict, weak_links }
 
 with test_tabs
 
@@ -8,11 +8,11 @@ fn open_closed_gate() -> BrowserTab { open_with([(216, 49), (222, 102), (206, 12
 
 test "the weak links are listed, and marked on the chart" {
   tab = open_closed_gate()
-  expect tab.texts(css(".weak-links button")) == ["2", "3"]
+  expect weak_links(tab) == ["2", "3"]
   expect tab.texts(css(".mooring .weak")) == ["2", "3"]
 
   tab.press_in("Mooring 4", "delete")
-  expect tab.texts(css(".weak-links button")) == ["1", "2", "3"]
+  expect weak_links(tab) == ["1", "2", "3"]
 
   set_weather(tab, "Rough")
   expect tab.has_text(css(".weak-links"), "Close the gate first") and tab.count(css(".weak")) == 0

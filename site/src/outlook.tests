@@ -1,5 +1,7 @@
 import test_tabs { BrowserTab, css, wait }
-import ./page_helpers { double_gate, open_with, shown_summary, store_ranges, verdict }
+import ./page_helpers {
+  double_gate, grading_time, open_with, shown_summary, store_ranges, verdict, wait_for_grades,
+}
 
 with test_tabs
 
@@ -22,7 +24,7 @@ fn shown_tiles(tab: BrowserTab) -> List<Text> {
 test "fourteen receivers are enough for every weather, every tide and any one loss" {
   set_time_limit(120s)
   tab = open_with(double_gate)
-  wait(1s)
+  wait_for_grades()
   expect shown_summary(tab)
     == "Closed in all 27 conditions, even with any one receiver lost. Load the boat!"
   expect tab.count(css(".tile .sturdy")) == 27
@@ -31,14 +33,14 @@ test "fourteen receivers are enough for every weather, every tide and any one lo
   // The old plan's grades go at once, before the new ones are known.
   tab.click("Clear the chart")
   expect tab.count(css(".tile .sturdy")) == 0
-  wait(1s)
+  wait_for_grades()
   expect shown_summary(tab) == "Open in all 27 conditions."
 }
 
 test "each tile agrees with the verdict that it leads to" {
   set_time_limit(120s)
   tab = open_with([(216, 49), (222, 102), (206, 125)])
-  wait(1s)
+  wait_for_grades()
 
   // Nothing guards the Wade, and in rough weather one receiver can't span North Gut.
   expect shown_summary(tab)
@@ -57,7 +59,7 @@ test "each tile agrees with the verdict that it leads to" {
 test "a gate that's doubled everywhere but the Wade can spare a receiver only while that's shut" {
   set_time_limit(120s)
   tab = open_with(double_gate[..10] + [(216, 170)])
-  wait(1s)
+  wait_for_grades()
 
   // The Wade is shut at five tides. One receiver spans it at the other four in calm weather, and at
   // three in choppy, when it falls just short of the shore at high water.
@@ -72,33 +74,33 @@ test "a change that comes while the tiles are being graded leaves none of the ol
   wait(100ms)
   expect shown_tiles(tab)[0] == "sssssffff" and shown_summary(tab) == "Trying all 27 conditions…"
   tab.press_in("Mooring 11", "delete")
-  wait(1s)
+  wait_for_grades()
   expect shown_tiles(tab) == ["sssssoooo", "sssssoooo", "sssssoooo"]
 }
 
 test "new ranges leave none of the old ones' tiles, even if those are still being graded" {
   set_time_limit(120s)
   tab = open_with(double_gate)
-  wait(each(100ms, 1s))
+  wait(each(100ms, grading_time))
   expect shown_tiles(tab)[0] == "sssssssss"
   store_ranges(tab, 500, 250, 50)
   expect tab.count(css(".tile .mark")) == 0 and shown_summary(tab) == "Trying all 27 conditions…"
   wait(100ms)
   store_ranges(tab, 250, 250, 250)
-  wait(1s)
+  wait_for_grades()
   expect shown_tiles(tab) == ["ooooooooo", "ooooooooo", "ooooooooo"]
 }
 
 test "ranges that come while a receiver is being carried leave none of the old ones' tiles" {
   set_time_limit(480s)
   tab = open_with(double_gate)
-  wait(1s)
+  wait_for_grades()
   tab.press_in("Mooring 1", "right")
   expect tab.count(css(".tile .sturdy")) == 27
   store_ranges(tab, 450, 350, 250)
-  wait(1s)
+  wait_for_grades()
   expect tab.count(css(".tile .mark")) == 0 and shown_summary(tab) == "Trying all 27 conditions…"
   tab.press("escape")
-  wait(1s)
+  wait_for_grades()
   expect shown_tiles(tab) == ["sssssssss", "sssssssss", "ooooooooo"]
 }

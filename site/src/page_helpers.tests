@@ -1,7 +1,17 @@
 // What the page tests share: ways to work the page, and to read back what it shows.
-import test_tabs { BrowserTab, TabStorageArea, css, open_blank_tab, open_tab }
+//
+// Many page tests begin with `set_time_limit(120s)`, and a few with more. Each load of the page
+// invents the whole chart, and each grading searches it in 27 conditions, which takes seconds in a
+// test's unoptimized build. So a busy machine can take a test past Stet's usual 30 s. No helper can
+// set the limit, since Stet takes it only as a literal in the test's own block.
+import test_tabs { BrowserTab, TabStorageArea, css, open_blank_tab, open_tab, wait }
 import ./drawing/paths { covers, points_of }
 import ./point { Point }
+
+// What a first visit begins with, in the form that `shown_plan` gives.
+pub const example_plan: List<(Int, Int, Int)> = [
+  (1, 214, 59), (2, 222, 102), (3, 206, 125), (4, 260, 61),
+]
 
 // Two rows of receivers across each of the three passages.
 pub const double_gate: List<(Int, Int)> = [
@@ -13,6 +23,13 @@ pub const double_gate: List<(Int, Int)> = [
 pub fn verdict(tab: BrowserTab) -> Text { tab.texts(css(".verdict h2")).join("") }
 
 pub fn set_weather(tab: BrowserTab, label: Str) { tab.click(css(".weathers span", text: label)) }
+
+// By the page's clock, this is ample for a plan to be graded in all 27 conditions, 10 ms apart.
+pub const grading_time = 1s
+
+pub fn wait_for_grades() { wait(grading_time) }
+
+pub fn weak_links(tab: BrowserTab) -> List<Text> { tab.texts(css(".weak-links button")) }
 
 pub fn shown_summary(tab: BrowserTab) -> Text { tab.texts(css(".outlook p")).join("") }
 

@@ -1,8 +1,8 @@
 import random
 import test_tabs { BrowserTab, TabStorageArea, css, open_tab }
 import ./page_helpers {
-  double_gate, moorings, notices, numbered, open_on, open_with, save_of, shown_plan, shows_ranges,
-  store_ranges, verdict,
+  double_gate, example_plan, moorings, notices, numbered, open_on, open_with, save_of, shown_plan,
+  shows_ranges, store_ranges, verdict,
 }
 import ./views/reader_helpers { enter, use_them }
 
@@ -151,7 +151,7 @@ test "the example's moorings are saved over a save that can't be read, and so is
   expect notices(tab).is_empty() and tab.stored(:unsent, "moorings.unread") == text
   if undoes { tab.click("Undo") }
 
-  expected = if undoes { [] } else { reader_helpers.example }
+  expected = if undoes { [] } else { example_plan }
   expect shown_plan(tab) == expected
   tab.reload()
   expect shown_plan(tab) == expected and notices(tab).is_empty()
@@ -194,14 +194,14 @@ test "whatever was saved, and whatever then damages it, each change saves the pl
         expect notices(tab).is_empty()
       }
 
-      if change == :read_example { expect shown_plan(tab) == reader_helpers.example }
+      if change == :read_example { expect shown_plan(tab) == example_plan }
       if chance.below(2) == 0 { tab.store(:unsent, "moorings", "\{") }
     }
 
     make(tab, :read_first_two)
     make(tab, :read_example)
     tab.reload()
-    expect shown_plan(tab) == reader_helpers.example and notices(tab).is_empty()
+    expect shown_plan(tab) == example_plan and notices(tab).is_empty()
   }
 }
 

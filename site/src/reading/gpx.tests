@@ -1,5 +1,5 @@
-import ../rules/helpers { chart_of, deep, plan_of }
-import ./samples { at, plotter_file }
+import ../rules/helpers { at, chart_of, deep, plan_of }
+import ./samples { plotter_file }
 
 const place = `lat="48.024" lon="-12.26053"`
 const seventh = "<wpt {place}><name>R07</name></wpt>"

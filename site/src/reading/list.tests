@@ -1,6 +1,5 @@
 import ../rules/grid { Square }
-import ../rules/helpers { chart_of, deep, plan_of }
-import ./samples { at }
+import ../rules/helpers { at, chart_of, deep, plan_of }
 
 fn only_entry(line: Str) -> Entry {
   [it] = read(line) else panic("there isn't one entry")

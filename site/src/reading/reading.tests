@@ -1,4 +1,5 @@
-import ./samples { at, plotter_file }
+import ../rules/helpers { at }
+import ./samples { plotter_file }
 
 test "text is GPX if it begins with <, after any white space" {
   expect Reading.of(each("", "\n \t", "\u{feff}\u{a0}") + plotter_file)

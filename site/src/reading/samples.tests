@@ -1,11 +1,3 @@
-import ../rules/entry { Entry }
-import ../rules/grid { square_at }
-import ../rules/plan { Receiver }
-
-pub fn at(receiver: Int, x: Int, y: Int) -> Entry {
-  :position(Receiver.of(receiver), square_at(x, y))
-}
-
 // The file in the ticket's case 6.
 pub const plotter_file = """
   <?xml version="1.0"?>

@@ -1,6 +1,7 @@
 import ./chart { Chart, Height }
+import ./entry { Entry }
 import ./grid { Grid, Square }
-import ./plan { Plan }
+import ./plan { Plan, Receiver }
 
 pub const deep: Height = -500
 pub const rock: Height = 900
@@ -14,4 +15,9 @@ pub fn plan_of(chart: Chart, places: [(Int, Int)]) -> Plan {
   var plan = Plan()
   for i, (x, y) in places { expect plan.moor(chart, i + 1, grid.square_at(x, y)) is none }
   plan
+}
+
+// The entry for a receiver at a square, either of which may be out of range.
+pub fn at(receiver: Int, x: Int, y: Int) -> Entry {
+  :position(Receiver.of(receiver), grid.square_at(x, y))
 }

@@ -1,5 +1,5 @@
 import ./grid { Grid, square_at }
-import ./helpers { deep, plan_of, rock }
+import ./helpers { at, deep, plan_of, rock }
 
 // From the west: land, a flat, shallows, the lane, and then open water.
 fn strips() -> Chart {
@@ -14,16 +14,13 @@ fn strips() -> Chart {
   }
 }
 
-fn at(receiver: Int, x: Int, y: Int = 50) -> Entry {
-  :position(Receiver.of(receiver), square_at(x, y))
-}
-
 fn too_close(other: Receiver) -> Row { :problem(:refused(:too_close_to(other))) }
 
 test "each entry gives the first of its problems, and then spacing isn't judged" {
   chart = strips()
   entries = [
-    :unreadable, at(15, -1), at(2, -1), at(2, 0), at(3, 0), at(4, 1), at(5, 2), at(6, 3), at(7, 41),
+    :unreadable, at(15, -1, 50), at(2, -1, 50), at(2, 0, 50), at(3, 0, 50), at(4, 1, 50),
+    at(5, 2, 50), at(6, 3, 50), at(7, 41, 50),
   ]
 
   preview = Preview.of(chart, plan_of(chart, [(40, 50)]), entries, :stay)
@@ -44,7 +41,8 @@ test "each entry gives the first of its problems, and then spacing isn't judged"
 test "more than one position comes before any other problem, and still gives its receiver" {
   chart = strips()
   entries = [
-    at(2, 60), :several_positions(2), :several_positions(none), :several_positions(1), at(1, 70),
+    at(2, 60, 50), :several_positions(2), :several_positions(none), :several_positions(1),
+    at(1, 70, 50),
   ]
 
   several = Row.problem(:several_positions)
@@ -58,21 +56,22 @@ test "a move is given to the nearest meter" {
   layout = plan_of(chart, [(40, 50), (50, 50), (60, 50), (4, 0)])
 
   // These are 35.4 m, 55.9 m and 9,591.2 m.
-  entries = [at(2, 51, y: 51), at(1, 38, y: 51), at(3, 60), at(4, 319, y: 219)]
+  entries = [at(2, 51, 51), at(1, 38, 51), at(3, 60, 50), at(4, 319, 219)]
   expect Preview.of(chart, layout, entries, :stay).rows
     == [:moves(35), :moves(56), :moves(0), :moves(9591)]
 }
 
 test "two moorings can swap places" {
   chart = strips()
-  preview = Preview.of(chart, plan_of(chart, [(40, 50), (44, 50)]), [at(1, 44), at(2, 40)], :stay)
+  preview =
+    Preview.of(chart, plan_of(chart, [(40, 50), (44, 50)]), [at(1, 44, 50), at(2, 40, 50)], :stay)
   expect preview.outcome == plan_of(chart, [(44, 50), (40, 50)])
 }
 
 test "each entry that's too close names the lowest mooring, listed or not, that would be there" {
   chart = strips()
   layout = plan_of(chart, [(80, 50), (43, 50)])
-  entries = [at(9, 37), at(5, 40), at(7, 38), at(1, 90), at(8, 80)]
+  entries = [at(9, 37, 50), at(5, 40, 50), at(7, 38, 50), at(1, 90, 50), at(8, 80, 50)]
   expect Preview.of(chart, layout, entries, :stay).rows
     == [too_close(5), too_close(2), too_close(5), :moves(250), :from_boat]
   expect Preview.of(chart, layout, entries, :come_aboard).rows[1] == too_close(7)
@@ -104,6 +103,6 @@ test "a list can be used exactly when its drops could be made by hand, after lif
     if by_hand.moor(chart, receiver, square_at(x, 50)) is not none { is_allowed = false }
   }
 
-  preview = Preview.of(chart, layout, listed.map(((receiver, x)) => at(receiver, x)), others)
+  preview = Preview.of(chart, layout, listed.map(((receiver, x)) => at(receiver, x, 50)), others)
   expect preview.outcome == if is_allowed { by_hand } else { none }
 }

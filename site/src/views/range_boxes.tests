@@ -1,9 +1,10 @@
-import test_tabs { BrowserTab, css, open_tab, role, wait }
+import test_tabs { BrowserTab, css, open_tab, role }
 import ../page_helpers {
-  double_gate, moorings, notices, numbered, open_on_phone, open_planner, open_with, save_of,
-  set_weather, shown_plan, shown_summary, shows_ranges, verdict,
+  double_gate, example_plan, moorings, notices, numbered, open_on_phone, open_planner, open_with,
+  save_of, set_weather, shown_plan, shown_summary, shows_ranges, verdict, wait_for_grades,
+  weak_links,
 }
-import ./reader_helpers { enter, example, final_findings, findings, use_them }
+import ./reader_helpers { enter, final_findings, findings, use_them }
 
 with test_tabs
 
@@ -29,11 +30,9 @@ fn use_ranges(tab: BrowserTab, calm: Int, choppy: Int, rough: Int) {
 }
 
 fn final_summary(tab: BrowserTab) -> Text {
-  wait(1s)
+  wait_for_grades()
   shown_summary(tab)
 }
-
-fn weak_links(tab: BrowserTab) -> List<Text> { tab.texts(css(".weak-links button")) }
 
 test "case 1: her ranges open the double gate in rough weather, but only once she uses them" {
   set_time_limit(120s)
@@ -208,7 +207,7 @@ test "case 8: keys in the boxes leave the chart and its selected mooring alone" 
   tab.press("ctrl+z")
   tab.press_in("Usual ranges", "ctrl+z")
   tab.press("escape")
-  expect shown_plan(tab) == example[..3] and tab.texts(css(".mooring .selected")) == ["2"]
+  expect shown_plan(tab) == example_plan[..3] and tab.texts(css(".mooring .selected")) == ["2"]
 }
 
 test "changing the ranges is no move, in this tab or another, and no move changes them" {
@@ -261,6 +260,6 @@ test "the copy and the file don't depend on the ranges, though the sentence abov
   for button in ["Positions", "Copy", "Download GPX"] { tab.click(button) }
   expect usual_copy is not none and tab.copied() == usual_copy
   expect tab.downloads()[1].body == tab.downloads()[0].body
-  wait(1s)
+  wait_for_grades()
   expect tab.is_visible("{closed_in_5} Depths are at low water.")
 }

@@ -1,10 +1,10 @@
 import test_tabs { css, open_tab, role, wait }
 import ../page_helpers {
-  double_gate, drop_at, moorings, numbered, open_on_phone, open_planner, open_with, save_of,
-  shown_plan,
+  double_gate, drop_at, example_plan, moorings, numbered, open_on_phone, open_planner, open_with,
+  save_of, shown_plan, shown_summary, weak_links,
 }
 import ../reading/samples { plotter_file }
-import ./reader_helpers { box, enter, example, final_findings, findings, open_file, rows, use_them }
+import ./reader_helpers { box, enter, final_findings, findings, open_file, rows, use_them }
 
 with test_tabs
 
@@ -32,13 +32,13 @@ test "case 1: a copied plan is previewed, used, undone in one step and saved" {
   expect rows(tab)[4..] == List.filled_by(10, i => "{i + 6} {i + 5} Comes from the boat.")
   expect final_findings(tab)
     == ["Closed in all 27 conditions, even with any one receiver lost. Load the boat!"]
-  expect shown_plan(tab) == example and tab.stored(:unsent, "moorings") is none
-  expect tab.texts(css(".outlook p")) == ["Open in all 27 conditions."]
+  expect shown_plan(tab) == example_plan and tab.stored(:unsent, "moorings") is none
+  expect shown_summary(tab) == "Open in all 27 conditions."
 
   tab.click(use_them)
   expect tab.count(css("dialog")) == 0 and shown_plan(tab) == numbered(double_gate)
   tab.click("Undo")
-  expect shown_plan(tab) == example and tab.is_disabled("Undo")
+  expect shown_plan(tab) == example_plan and tab.is_disabled("Undo")
   tab.click("Redo")
   tab.reload()
   expect shown_plan(tab) == numbered(double_gate)
@@ -77,7 +77,7 @@ test "case 1: a downloaded GPX file reads back as its plan, with the others brou
   tab.click(use_them)
   expect shown_plan(tab) == numbered(double_gate)
   tab.click("Undo")
-  expect shown_plan(tab) == example and tab.is_disabled("Undo")
+  expect shown_plan(tab) == example_plan and tab.is_disabled("Undo")
 }
 
 test "case 2: 35 m costs the double gate its spare, but not if the preview is closed" {
@@ -103,7 +103,7 @@ test "case 2: 35 m costs the double gate its spare, but not if the preview is cl
   (moved[0], moved[12]) = ((1, 216, 42), (13, 220, 163))
   expect shown_plan(tab) == moved
   tab.click(css(`.tile[aria-label^="Rough, 4.0 m"]`))
-  expect tab.texts(css(".weak-links button")) == ["11"]
+  expect weak_links(tab) == ["11"]
 }
 
 test "case 3: two moorings can swap places" {
@@ -115,7 +115,7 @@ test "case 3: two moorings can swap places" {
   tab.paste(box, "\nR03 48°00.616' N 012°15.510' W")
   expect rows(tab) == ["1 2 Moves 700 m.", "2 3 Moves 700 m."]
   tab.click(use_them)
-  expect shown_plan(tab) == [example[0], (2, 206, 125), (3, 222, 102), example[3]]
+  expect shown_plan(tab) == [example_plan[0], (2, 206, 125), (3, 222, 102), example_plan[3]]
 }
 
 test "case 3: the others can be brought aboard, which has to be ticked each time" {
@@ -186,7 +186,7 @@ test "case 5: a thousandth of a minute can put a mooring in the lane, or off the
     expect rows(tab) == ["1 6 {reason}"] and tab.is_disabled(use_them)
     tab.type(box, "R06 48°{allowed}' W")
     tab.click(use_them)
-    expect shown_plan(tab) == example + [(6, x, y)]
+    expect shown_plan(tab) == example_plan + [(6, x, y)]
   }
 }
 
@@ -214,7 +214,7 @@ test "case 6: a plotter's file gives one receiver, and is refused if it's cut sh
   ]
 
   tab.click(use_them)
-  expect shown_plan(tab) == example + [(7, 216, 41)]
+  expect shown_plan(tab) == example_plan + [(7, 216, 41)]
 }
 
 test "case 7: keys in the box leave the chart alone, and the preview follows another tab" {
@@ -361,5 +361,5 @@ test "other further columns are ignored" {
   expect final_findings(tab)
     == ["Closed in 10 of 27 conditions, but in each a single lost receiver could open it."]
   tab.click(use_them)
-  expect shown_plan(tab) == example + [(7, 216, 41), (8, 222, 97)]
+  expect shown_plan(tab) == example_plan + [(7, 216, 41), (8, 222, 97)]
 }

@@ -1,12 +1,9 @@
 // Ways to work the "Read positions" dialog, and to read back its preview.
-import test_tabs { BrowserTab, css, wait }
+import test_tabs { BrowserTab, css }
+import ../page_helpers { wait_for_grades }
 
 pub const box = "A list of positions, or GPX"
 pub const use_them = "Use these positions"
-
-pub const example: List<(Int, Int, Int)> = [
-  (1, 214, 59), (2, 222, 102), (3, 206, 125), (4, 260, 61),
-]
 
 pub fn enter(tab: BrowserTab, lines: [Str]) {
   tab.click("Read positions")
@@ -22,6 +19,6 @@ pub fn rows(tab: BrowserTab) -> List<Text> { tab.texts(css(".rows tbody tr:has(s
 pub fn findings(tab: BrowserTab) -> List<Text> { tab.texts(css(".findings p")) }
 
 pub fn final_findings(tab: BrowserTab) -> List<Text> {
-  wait(1s)
+  wait_for_grades()
   findings(tab)
 }

@@ -1,11 +1,11 @@
 import random
 import test_tabs { BrowserTab, css, wait }
 import ../page_helpers {
-  Pointer, click_square, open_on_phone, open_planner, press_at, shown_as_selected, shown_plan,
-  shows_ranges, spot_of, spot_of_square,
+  Pointer, click_square, example_plan, open_on_phone, open_planner, press_at, shown_as_selected,
+  shown_plan, shows_ranges, spot_of, spot_of_square,
 }
 import ../point { Point }
-import ./reader_helpers { enter, example, use_them }
+import ./reader_helpers { enter, use_them }
 
 with test_tabs
 
@@ -18,11 +18,11 @@ test "a double click on Use these ranges moors nothing, and a click a second lat
   tab.type("Rough, m", "250")
   tab.double_click("Use these ranges")
   expect shows_ranges(tab, 500, 400, 250)
-  expect shown_plan(tab) == example and tab.is_disabled("Undo")
+  expect shown_plan(tab) == example_plan and tab.is_disabled("Undo")
 
   wait(1s)
   click_square(tab, 280, 110)
-  expect shown_plan(tab) == example + [(5, 280, 110)]
+  expect shown_plan(tab) == example_plan + [(5, 280, 110)]
 }
 
 test "a double click on Use these positions does just what the preview showed" {
@@ -31,9 +31,9 @@ test "a double click on Use these positions does just what the preview showed" {
   tab.click("Receiver 5")
   enter(tab, [seventh])
   tab.double_click(use_them)
-  expect shown_plan(tab) == example + [(7, 216, 41)]
+  expect shown_plan(tab) == example_plan + [(7, 216, 41)]
   tab.click("Undo")
-  expect shown_plan(tab) == example and tab.is_disabled("Undo")
+  expect shown_plan(tab) == example_plan and tab.is_disabled("Undo")
 }
 
 test "a double tap on Close in Read positions only closes it" {
@@ -43,7 +43,7 @@ test "a double tap on Close in Read positions only closes it" {
   close = spot_of(tab, "Close")
   for _ in 0..2 { press_at(tab, :finger, close) }
   expect tab.count(css("dialog, .toast")) == 0 and shown_as_selected(tab) == ["5"]
-  expect shown_plan(tab) == example and tab.is_disabled("Undo")
+  expect shown_plan(tab) == example_plan and tab.is_disabled("Undo")
 }
 
 // What a click on the page could change.
@@ -86,7 +86,7 @@ test "whatever closes any dialog, the second of a double click or tap changes no
     wait(700ms)
   }
 
-  expect shown_as_selected(tab) == ["5"] and shown_plan(tab) == example
+  expect shown_as_selected(tab) == ["5"] and shown_plan(tab) == example_plan
 }
 
 test "after a click has closed a dialog, one elsewhere moors at once, and one there does later" {
