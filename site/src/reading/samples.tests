@@ -1,4 +1,4 @@
-// The file in the ticket's case 6.
+// What a chart plotter might write: one receiver, among a mark of its own, a comment and a track.
 pub const plotter_file = """
   <?xml version="1.0"?>
   <gpx version="1.1" creator="plotter" xmlns="http://www.topografix.com/GPX/1/1">

@@ -22,8 +22,7 @@ pub fn Ranges.in_weather(self, weather: Weather) -> Measured {
   }
 }
 
-// These were the only ranges before she could change them.
-pub proof fn the_usual_ranges_are_as_before() {
+pub proof fn the_usual_ranges_are_500_400_and_300_meters() {
   claim usual_ranges.in_weather(:calm) == 500
   claim usual_ranges.in_weather(:choppy) == 400
   claim usual_ranges.in_weather(:rough) == 300

@@ -34,7 +34,7 @@ fn final_summary(tab: BrowserTab) -> Text {
   shown_summary(tab)
 }
 
-test "case 1: her ranges open the double gate in rough weather, but only once she uses them" {
+test "her ranges open the double gate in rough weather, but only once she uses them" {
   set_time_limit(120s)
   tab = open_with(double_gate)
   set_weather(tab, "Rough")
@@ -56,7 +56,7 @@ test "case 1: her ranges open the double gate in rough weather, but only once sh
   expect shown_plan(tab) == numbered(double_gate) and tab.is_disabled("Undo")
 }
 
-test "case 2: a meter of rough range changes the weak links, or opens the gate" {
+test "a meter of rough range changes the weak links, or opens the gate" {
   set_time_limit(120s)
   tab = open_with(double_gate)
   set_weather(tab, "Rough")
@@ -72,7 +72,7 @@ test "case 2: a meter of rough range changes the weak links, or opens the gate" 
   }
 }
 
-test "case 3: the longest range closes the example's gate, until the tide opens it" {
+test "the longest range closes the example's gate, until the tide opens it" {
   set_time_limit(120s)
   tab = open_tab("/")
   use_ranges(tab, 800, 400, 50)
@@ -87,7 +87,7 @@ test "case 3: the longest range closes the example's gate, until the tide opens 
   expect verdict(tab) == "Gate open" and final_summary(tab) == closed_in_5
 }
 
-test "case 4: figures that can't be used are refused with a reason, and no range changes" {
+test "figures that can't be used are refused with a reason, and no range changes" {
   set_time_limit(120s)
   tab = open_tab("/")
   tab.click("Ranges")
@@ -124,7 +124,7 @@ test "the usual ranges only fill the boxes, and closing leaves hers in use" {
   expect tab.count(css("dialog")) == 0 and shows_ranges(tab, 450, 350, 250)
 }
 
-test "case 5: the preview of positions is for her ranges, and follows another tab's" {
+test "the preview of positions is for her ranges, and follows another tab's" {
   set_time_limit(120s)
   tab = open_tab("/")
   use_ranges(tab, 450, 350, 250)
@@ -137,7 +137,7 @@ test "case 5: the preview of positions is for her ranges, and follows another ta
     == ["Closed in 10 of 27 conditions, but in each a single lost receiver could open it."]
 }
 
-test "case 6: her ranges reach another tab, and outlast a reload, a clearing and its undo" {
+test "her ranges reach another tab, and outlast a reload, a clearing and its undo" {
   set_time_limit(300s)
   (first, second) = (open_with(double_gate), open_tab("/"))
   use_ranges(first, 450, 350, 250)
@@ -156,7 +156,7 @@ test "case 6: her ranges reach another tab, and outlast a reload, a clearing and
   }
 }
 
-test "case 7: ranges that are cut short cost no mooring, and the notice goes once she uses some" {
+test "ranges that are cut short cost no mooring, and the notice goes once she uses some" {
   set_time_limit(120s)
   tab = open_with(double_gate)
   tab.store(:unsent, "ranges", `{"calm":450,"cho`)
@@ -172,7 +172,7 @@ test "case 7: ranges that are cut short cost no mooring, and the notice goes onc
   expect tab.stored(:unsent, "moorings") == save_of(numbered(double_gate))
 }
 
-test "case 8: on a phone, the boxes and the buttons can all be reached" {
+test "on a phone, the boxes and the buttons can all be reached" {
   set_time_limit(120s)
   tab = open_on_phone(has_touch_screen: true)
   tab.tap("Ranges")
@@ -192,7 +192,7 @@ test "case 8: on a phone, the boxes and the buttons can all be reached" {
   expect shows_ranges(tab, 450, 350, 250)
 }
 
-test "case 8: keys in the boxes leave the chart and its selected mooring alone" {
+test "keys in the boxes leave the chart and its selected mooring alone" {
   set_time_limit(120s)
   tab = open_planner()
   tab.press_in("Mooring 4", "delete")

@@ -23,7 +23,7 @@ fn copy_text() -> Text {
   copied
 }
 
-test "case 1: a copied plan is previewed, used, undone in one step and saved" {
+test "a copied plan is previewed, used, undone in one step and saved" {
   set_time_limit(120s)
   text = copy_text()
   tab = open_tab("/")
@@ -44,7 +44,7 @@ test "case 1: a copied plan is previewed, used, undone in one step and saved" {
   expect shown_plan(tab) == numbered(double_gate)
 }
 
-test "case 1: a plan that's read over itself leaves nothing to undo" {
+test "a plan that's read over itself leaves nothing to undo" {
   set_time_limit(120s)
   text = copy_text()
   tab = open_with(double_gate)
@@ -54,7 +54,7 @@ test "case 1: a plan that's read over itself leaves nothing to undo" {
   expect tab.count(css("dialog")) == 0 and tab.is_disabled("Undo")
 }
 
-test "case 1: a downloaded GPX file reads back as its plan, with the others brought aboard" {
+test "a downloaded GPX file reads back as its plan, with the others brought aboard" {
   set_time_limit(120s)
   sender = open_tab("/", browser: "sender")
   sender.store(:unsent, "moorings", save_of(numbered(double_gate)))
@@ -80,7 +80,7 @@ test "case 1: a downloaded GPX file reads back as its plan, with the others brou
   expect shown_plan(tab) == example_plan and tab.is_disabled("Undo")
 }
 
-test "case 2: 35 m costs the double gate its spare, but not if the preview is closed" {
+test "35 m costs the double gate its spare, but not if the preview is closed" {
   set_time_limit(120s)
   tab = open_with(double_gate)
   lines = [
@@ -106,7 +106,7 @@ test "case 2: 35 m costs the double gate its spare, but not if the preview is cl
   expect weak_links(tab) == ["11"]
 }
 
-test "case 3: two moorings can swap places" {
+test "two moorings can swap places" {
   set_time_limit(120s)
   tab = open_tab("/")
   enter(tab, [second])
@@ -118,7 +118,7 @@ test "case 3: two moorings can swap places" {
   expect shown_plan(tab) == [example_plan[0], (2, 206, 125), (3, 222, 102), example_plan[3]]
 }
 
-test "case 3: the others can be brought aboard, which has to be ticked each time" {
+test "the others can be brought aboard, which has to be ticked each time" {
   set_time_limit(120s)
   tab = open_tab("/")
   enter(tab, [second])
@@ -130,7 +130,7 @@ test "case 3: the others can be brought aboard, which has to be ticked each time
   expect tab.value(box) == "" and not tab.is_checked("Bring the others aboard")
 }
 
-test "case 4: each line gives its first problem, and none is used" {
+test "each line gives its first problem, and none is used" {
   set_time_limit(120s)
   tab = open_tab("/")
   enter(tab, [
@@ -160,7 +160,7 @@ test "case 4: each line gives its first problem, and none is used" {
   expect tab.is_disabled(use_them)
 }
 
-test "case 4: an empty box can't be used" {
+test "an empty box can't be used" {
   set_time_limit(120s)
   tab = open_tab("/")
   tab.click("Read positions")
@@ -169,7 +169,7 @@ test "case 4: an empty box can't be used" {
   expect tab.is_disabled(use_them) and findings(tab) == []
 }
 
-test "case 5: a thousandth of a minute can put a mooring in the lane, or off the chart" {
+test "a thousandth of a minute can put a mooring in the lane, or off the chart" {
   set_time_limit(120s)
   tab = open_tab("/")
   for (allowed, x, y, refused, reason) in [
@@ -190,7 +190,7 @@ test "case 5: a thousandth of a minute can put a mooring in the lane, or off the
   }
 }
 
-test "case 6: a plotter's file gives one receiver, and is refused if it's cut short" {
+test "a plotter's file gives one receiver, and is refused if it's cut short" {
   set_time_limit(120s)
   tab = open_tab("/")
   tab.click("Read positions")
@@ -217,7 +217,7 @@ test "case 6: a plotter's file gives one receiver, and is refused if it's cut sh
   expect shown_plan(tab) == example_plan + [(7, 216, 41)]
 }
 
-test "case 7: keys in the box leave the chart alone, and the preview follows another tab" {
+test "keys in the box leave the chart alone, and the preview follows another tab" {
   set_time_limit(120s)
   tab = open_planner()
   drop_at(tab, "Mooring 2", 140, 60)
@@ -299,7 +299,7 @@ test "the same file can be opened again, after its text has been changed" {
   expect tab.value(box) == fifth
 }
 
-test "case 8: on a phone, the box, all 14 rows and the button can be reached" {
+test "on a phone, the box, all 14 rows and the button can be reached" {
   set_time_limit(120s)
   text = copy_text()
   tab = open_on_phone(has_touch_screen: true)

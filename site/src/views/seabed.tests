@@ -38,7 +38,7 @@ fn expect_names_apart(tab: BrowserTab) {
   }
 }
 
-test "case 8: on a phone, the main names are in type of at least 9 px, and none overlap" {
+test "on a phone, the main names are in type of at least 9 px, and none overlap" {
   set_time_limit(120s)
   tab = open_planner()
   for (width, height) in [(390, 800), (360, 740), (600, 900), (667, 375), (800, 390)] {
