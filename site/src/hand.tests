@@ -1,9 +1,9 @@
 import random
 import test_tabs { BrowserTab, css }
 import ./page_helpers {
-  carry, click_square, double_gate, drawn_at, drop_at, land, numbered, open_on_phone, open_planner,
-  pixels_to, point_at_square, set_weather, shown_as_selected, shown_plan, slide, spot_of,
-  spot_of_square, store_plan, swipe, verdict,
+  carry, click_square, double_gate, drawn_at, drop_at, example_plan, land, numbered, open_on_phone,
+  open_planner, pixels_to, point_at_square, set_weather, shown_as_selected, shown_plan, slide,
+  spot_of, spot_of_square, store_plan, swipe, verdict,
 }
 import ./point { Point }
 
@@ -121,6 +121,19 @@ test "Escape ends a drag, and lifting the pointer then moves nothing" {
   expect drawn_at(tab, 1) == (214, 59)
 }
 
+test "Ctrl+Z ends a drag, and undoes the change before it" {
+  set_time_limit(120s)
+  tab = open_planner()
+  tab.press_in("Mooring 4", "delete")
+  carry(tab, "Mooring 1", 140, 60)
+  tab.press("ctrl+z")
+  expect shown_plan(tab) == example_plan
+  point_at_square(tab, 100, 140)
+  tab.pointer_up()
+  expect shown_plan(tab) == example_plan and tab.count(css(".toast")) == 0
+  expect tab.is_disabled("Undo") and tab.is_enabled("Redo")
+}
+
 test "a click on a receiver and one on the chart moor it, and another click doesn't move it" {
   tab = open_planner()
   tab.click("Receiver 7")
@@ -133,6 +146,23 @@ test "a click on a receiver and one on the chart moor it, and another click does
   expect drawn_at(tab, 7) == (140, 60)
   tab.click("Bring aboard")
   expect not tab.is_visible("Mooring 7") and tab.is_focused("Receiver 7")
+}
+
+test "a receiver stays selected through a refused click, a right click and the click that moors it" {
+  set_time_limit(120s)
+  tab = open_planner()
+  tab.click("Receiver 5")
+  click_square(tab, 220, 75)
+  expect tab.is_visible("That's dry land. Receiver 5 is back on the boat.")
+  expect shown_as_selected(tab) == ["5"]
+  point_at_square(tab, 160, 110)
+  tab.right_click(css("#chart"))
+  expect shown_plan(tab) == example_plan and shown_as_selected(tab) == ["5"]
+
+  click_square(tab, 140, 60)
+  expect shown_plan(tab) == example_plan + [(5, 140, 60)] and shown_as_selected(tab) == ["5"]
+  click_square(tab, 100, 140)
+  expect shown_plan(tab) == example_plan + [(5, 140, 60)] and shown_as_selected(tab) == []
 }
 
 test "panning and zooming don't moor the selected receiver" {
@@ -171,6 +201,31 @@ test "the keys take a receiver from the boat, and it goes back if the focus leav
 
   for key in ["enter", "shift+up", "enter", "tab"] { tab.press(key) }
   expect tab.is_visible("Mooring 6") and tab.is_visible("On the boat: 9 of 14")
+}
+
+test "Space moors a receiver, arrows with Ctrl or Alt leave it, and Backspace brings it aboard" {
+  set_time_limit(120s)
+  tab = open_planner()
+  tab.focus("Receiver 5")
+  for _ in 0..2 { tab.press("space") }
+  expect shown_plan(tab) == example_plan + [(5, 160, 110)]
+    and tab.is_visible("On the boat: 9 of 14")
+  for key in ["ctrl+up", "alt+up"] {
+    tab.press_in("Mooring 5", key)
+    expect tab.count(css(".carried")) == 0 and drawn_at(tab, 5) == (160, 110)
+  }
+
+  tab.press("backspace")
+  expect shown_plan(tab) == example_plan and tab.is_focused("Receiver 5")
+}
+
+test "the keys stop at the chart's edge" {
+  set_time_limit(120s)
+  tab = open_planner()
+  store_plan(tab, [(3, 90)])
+  tab.focus("Mooring 1")
+  for key in ["shift+left", "left", "enter"] { tab.press(key) }
+  expect shown_plan(tab) == [(1, 0, 90)] and tab.count(css(".carried, .toast")) == 0
 }
 
 test "the pointer can take over a receiver that the keys are carrying" {

@@ -1,8 +1,8 @@
 import random
 import test_tabs { BrowserTab, TabStorageArea, css, open_tab }
 import ./page_helpers {
-  double_gate, example_plan, moorings, notices, numbered, open_on, open_with, save_of, shown_plan,
-  shows_ranges, store_ranges, verdict,
+  double_gate, example_plan, moorings, notices, numbered, open_on, open_planner, open_with, save_of,
+  set_weather, shown_as_selected, shown_plan, shows_ranges, store_ranges, verdict,
 }
 import ./views/reader_helpers { enter, use_them }
 
@@ -362,4 +362,43 @@ test "a damaged plan leaves the ranges alone, and each kind of damage has its ow
   tab.store(:unsent, "ranges", "[")
   expect notices(tab)
     == ["The saved plan couldn't be read. Your next change will replace it.", ranges_notice]
+}
+
+test "three kinds of trouble have a notice each, in order, and a save ends the plan's two" {
+  set_time_limit(120s)
+  tab = open_planner()
+  for key in ["moorings", "ranges"] { tab.store(:unsent, key, "[") }
+  tab.reload()
+  tab.set_storage_full(true)
+  tab.press_in("Receiver 6", "shift+up")
+  tab.press("enter")
+  expect notices(tab) == [
+    "The saved plan couldn't be read. Your next change will replace it.",
+    "This plan couldn't be saved, so a reload would lose your changes.",
+    ranges_notice,
+  ]
+
+  tab.set_storage_full(false)
+  tab.press("delete")
+  expect moorings(tab).is_empty() and notices(tab) == [ranges_notice]
+}
+
+test "only the plan outlasts a reload, and the example comes back if its save is removed" {
+  set_time_limit(120s)
+  tab = open_planner()
+  tab.press_in("Mooring 4", "delete")
+  set_weather(tab, "Rough")
+  tab.type("Tide", "400")
+  for button in ["Mooring 2", "Suppose lost"] { tab.click(button) }
+  expect verdict(tab) == "Gate open without 2"
+
+  tab.reload()
+  expect verdict(tab) == "Gate open"
+  expect tab.has_text(css(".verdict p"), "In calm weather with 0.5 m of tide")
+  expect shown_plan(tab) == example_plan[..3]
+  expect shown_as_selected(tab) == [] and tab.is_disabled("Undo")
+
+  tab.press_in("Mooring 3", "delete")
+  tab.store(:unsent, "moorings", none)
+  expect shown_plan(tab) == example_plan and notices(tab).is_empty() and tab.is_disabled("Undo")
 }

@@ -1,7 +1,7 @@
 import test_tabs { css, open_tab, role, wait }
 import ../page_helpers {
   double_gate, drop_at, example_plan, moorings, numbered, open_on_phone, open_planner, open_with,
-  save_of, shown_plan, shown_summary, weak_links,
+  save_of, shown_plan, shown_summary, verdict, wait_for_grades, weak_links,
 }
 import ../reading/samples { plotter_file }
 import ./reader_helpers { box, enter, final_findings, findings, open_file, rows, use_them }
@@ -362,4 +362,36 @@ test "other further columns are ignored" {
     == ["Closed in 10 of 27 conditions, but in each a single lost receiver could open it."]
   tab.click(use_them)
   expect shown_plan(tab) == example_plan + [(7, 216, 41), (8, 222, 97)]
+}
+
+// README.md takes a newcomer through this.
+test "reading in one position closes the example's gate" {
+  set_time_limit(120s)
+  tab = open_planner()
+  expect verdict(tab) == "Gate open" and tab.is_visible("through North Gut")
+  enter(tab, ["R05 48°01.440' N 012°15.632' W"])
+  expect rows(tab) == ["1 5 Comes from the boat."]
+  tab.click(use_them)
+  expect verdict(tab) == "Gate closed" and weak_links(tab) == ["1", "2", "3", "5"]
+  wait_for_grades()
+  expect shown_summary(tab)
+    == "Closed in 10 of 27 conditions, but in each a single lost receiver could open it."
+}
+
+test "a waypoint in a track is ignored, and so is a second position with a full stop against it" {
+  set_time_limit(120s)
+  tab = open_planner()
+  tab.click("Read positions")
+  in_track = `<trk><wpt lat="48.01140" lon="-12.25851"><name>R08</name></wpt></trk>`
+  for (label, text) in [
+    (
+      "R07",
+      "<gpx>" + in_track + `<wpt lat="48.02400" lon="-12.26053"><name>R07</name></wpt></gpx>`,
+    ),
+    ("1", "R07 48.02400 -12.26053 R08 48.01140 -12.25851."),
+  ] {
+    open_file(tab, "boat.txt", text)
+    expect rows(tab) == ["{label} 7 Comes from the boat."]
+    expect findings(tab) == ["Trying all 27 conditions…"]
+  }
 }
