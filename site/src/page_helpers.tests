@@ -174,9 +174,9 @@ pub fn drawn_at(tab: BrowserTab, receiver: Int) -> (Int, Int) {
 // Opens the page with receivers 1, 2 and so on already moored at these squares.
 pub fn open_with(places: [(Int, Int)]) -> BrowserTab { open_on(save_of(numbered(places))) }
 
-// The text of a save, from each entry's receiver and square.
-pub fn save_of(entries: [(Int, Int, Int)]) -> Text {
-  saved = entries.map(((receiver, x, y)) => "\{\"receiver\":{receiver},\"x\":{x},\"y\":{y}}")
+// The text of a save, from each mooring's receiver and square.
+pub fn save_of(places: [(Int, Int, Int)]) -> Text {
+  saved = places.map(((receiver, x, y)) => "\{\"receiver\":{receiver},\"x\":{x},\"y\":{y}}")
   "[{saved.join(",")}]"
 }
 

@@ -46,19 +46,19 @@ live is_unreadable = @saved.is_unreadable or (@saved.value is none and @older.is
 // No other plan stands in for a save that can't be read, since it could be taken for that one.
 var opened_unreadable = @is_unreadable
 live stand_in: List<SavedMooring> = if @opened_unreadable { [] } else { @older.found else example }
-live saved_entries = @saved.value else @stand_in
+live saved_moorings = @saved.value else @stand_in
 
 // The plan that's shown is rebuilt from what's saved, so the claims below are about that.
-pub live layout = saving.restore(@chart, @saved_entries)
+pub live layout = saving.restore(@chart, @saved_moorings)
 
-// `damaged` counts the entries that were left out, apart from one for each receiver in
+// `damaged` counts the saved moorings that were left out, apart from one for each receiver in
 // `too_shallow`.
 pub type Damage = unreadable | partial(too_shallow: List<Receiver>, damaged: Int)
 
 // What's wrong with the save, if anything. The next change replaces it.
 pub live damage: Damage? = {
-  left_out = @saved_entries.size - @layout.moored().size
-  too_shallow = saving.too_shallow(@chart, @saved_entries, @layout)
+  left_out = @saved_moorings.size - @layout.moored().size
+  too_shallow = saving.too_shallow(@chart, @saved_moorings, @layout)
   if @is_unreadable {
     :unreadable
   } else if left_out > 0 {
@@ -103,8 +103,8 @@ pub fn use_ranges(next: Ranges) {
 pub fn moor(receiver: Receiver, place: Square?) -> Refusal? {
   claim result == (old @layout).refusal(old @chart, receiver, place)
   claim (save called) == (result is none and (old @layout).mooring(receiver) != place)
-  claim before save(entries) {
-    moves_only(receiver, place, old @layout, saving.restore(old @chart, entries))
+  claim before save(written) {
+    moves_only(receiver, place, old @layout, saving.restore(old @chart, written))
   }
 
   var next = copy @layout
@@ -115,8 +115,8 @@ pub fn moor(receiver: Receiver, place: Square?) -> Refusal? {
 
 pub fn bring_aboard(receiver: Receiver) {
   claim (save called) == ((old @layout).mooring(receiver) is not none)
-  claim before save(entries) {
-    moves_only(receiver, none, old @layout, saving.restore(old @chart, entries))
+  claim before save(written) {
+    moves_only(receiver, none, old @layout, saving.restore(old @chart, written))
   }
 
   var next = copy @layout
@@ -148,12 +148,12 @@ pub fn clear() { change_to(Plan()) }
 
 pub fn step_back() {
   var next = copy @layout
-  if @history.undo(edit next) { save(saving.entries_of(next)) }
+  if @history.undo(edit next) { save(saving.saved_form(next)) }
 }
 
 pub fn step_forward() {
   var next = copy @layout
-  if @history.redo(edit next) { save(saving.entries_of(next)) }
+  if @history.redo(edit next) { save(saving.saved_form(next)) }
 }
 
 fn change_to(next: Plan) {
@@ -162,7 +162,7 @@ fn change_to(next: Plan) {
   if next == @layout { return }
   proof saving.a_saved_plan_comes_back_whole(@chart, next)
   @history.record(@layout)
-  save(saving.entries_of(next))
+  save(saving.saved_form(next))
 }
 
-fn save(take entries: List<SavedMooring>) { @saved.set(entries) }
+fn save(take moorings: List<SavedMooring>) { @saved.set(moorings) }

@@ -103,7 +103,7 @@ test "after each change that can't be saved the page says so, until one can be" 
   expect moorings(tab) == ["1", "2", "3", "4"] and notices(tab).is_empty()
 }
 
-test "one bad entry in a save costs only that mooring, and the page says so" {
+test "one bad mooring in a save costs only that one, and the page says so" {
   set_time_limit(120s)
   bad = each(
     `{"receiver":15,"x":140,"y":60}`,
@@ -305,7 +305,7 @@ test "the notice names one shallow receiver, or several in order" {
     == ["Receivers 1, 4 and 9 are back on the boat, because their water was too shallow."]
 }
 
-test "a shallow entry is damage if it's a receiver's second, or there's no such receiver" {
+test "a mooring that was saved in the shallows is damage if it's a second, or no receiver's" {
   set_time_limit(120s)
   extra = each((2, 124, 158), (4, 124, 158), (15, 124, 158))
   tab = open_on(save_of(in_deep_water + in_shallows + [extra]))

@@ -1,9 +1,9 @@
 // How the page puts things.
 import ./point { Point }
-import ./reading/reading { Refused }
+import ./reading/reading { Flaw }
 import ./rules/chart { mooring_depth }
 import ./rules/plan { Receiver, Refusal, least_spacing }
-import ./rules/preview { Row }
+import ./rules/preview { Effect }
 import ./rules/ranges { Mistake, least_range, most_range }
 
 pub fn meters(centimeters: Int) -> Text { "{centimeters / 100}.{centimeters % 100 / 10} m" }
@@ -61,7 +61,7 @@ pub fn refusal(receiver: Receiver, reason: Refusal, is_aboard: Bool) -> Text {
   "{why(reason)} Receiver {receiver} is back {back}."
 }
 
-pub fn refused_ranges(mistake: Mistake) -> Text {
+pub fn mistake_in_ranges(mistake: Mistake) -> Text {
   reason = match mistake {
     :not_a_range(weather) => "The {weather.name} range must be a whole number of meters, from {least_range} to {most_range}."
     :out_of_order(fairer, worse) =>
@@ -71,8 +71,8 @@ pub fn refused_ranges(mistake: Mistake) -> Text {
   "{reason} No range has changed."
 }
 
-pub fn preview_row(row: Row) -> Text {
-  match row {
+pub fn effect(of_entry: Effect) -> Text {
+  match of_entry {
     :moves(distance) => "Moves {distance} m."
     :from_boat => "Comes from the boat."
     :problem(:unreadable) => "This can't be read."
@@ -83,7 +83,7 @@ pub fn preview_row(row: Row) -> Text {
   }
 }
 
-pub fn refused_text(reason: Refused) -> Text {
+pub fn flaw(reason: Flaw) -> Text {
   match reason {
     :too_large => "This text is over 1 MB, which is too much to read."
     :malformed => "This GPX is cut short or malformed, so none of it can be used."

@@ -6,7 +6,8 @@ import ./list
 
 pub const most_bytes = 1_000_000
 
-pub type Refused = too_large | malformed
+// Why none of a text can be read.
+pub type Flaw = too_large | malformed
 
 // Each entry has a label, which is its line number, or its name in GPX.
 pub data Reading {
@@ -14,22 +15,22 @@ pub data Reading {
   labels: List<Text> = [],
   is_gpx: Bool = false,
   skipped_waypoints: Int = 0,
-  refused: Refused? = none,
+  flaw: Flaw? = none,
 }
 
 pub fn Reading.of(text: Str) -> Reading {
   claim result.labels.size == result.entries.size
-  claim if result.refused is not none { result.entries.is_empty() }
-  claim (result.refused == :too_large) == (text.size > 1_000_000)
+  claim if result.flaw is not none { result.entries.is_empty() }
+  claim (result.flaw == :too_large) == (text.size > 1_000_000)
 
-  if text.size > most_bytes { return Reading { refused: :too_large } }
+  if text.size > most_bytes { return Reading { flaw: :too_large } }
   trimmed = unicode.trim(text)
   if not trimmed.starts_with("<") {
     lines = list.read(text)
     return Reading { entries: lines.map(it => it.entry), labels: lines.map(it => "{it.number}") }
   }
 
-  found = gpx.read(trimmed) catch _ { return Reading { refused: :malformed } }
+  found = gpx.read(trimmed) catch _ { return Reading { flaw: :malformed } }
   Reading {
     entries: found.named.map(it => it.entry),
     labels: found.named.map(it => it.name),

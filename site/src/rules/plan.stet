@@ -11,6 +11,7 @@ pub const least_spacing = 100
 // The number that's painted on a receiver.
 pub type Receiver = Int where 1 <= it <= receiver_count
 
+// Why a receiver can't be moored somewhere.
 pub type Refusal = off_chart | on(Obstacle) | too_close_to(Receiver)
 
 // `moor` is the only way to put a receiver in the water.

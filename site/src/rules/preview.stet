@@ -11,22 +11,23 @@ pub type Problem =
   | repeated(Receiver)
   | refused(Refusal)
 
-pub type Row = moves(meters: Int) | from_boat | problem(Problem)
+// What an entry would do to its receiver, or why it can't.
+pub type Effect = moves(meters: Int) | from_boat | problem(Problem)
 
 // What becomes of the receivers that aren't listed.
 pub type Others = stay | come_aboard
 
-// There's a row for each entry. `outcome` is the plan that would result, if they can be used.
-pub data Preview { rows: List<Row>, coming_aboard: List<Receiver>, outcome: Plan? }
+// Each entry has an effect. `outcome` is the plan that would result, if they can be used.
+pub data Preview { effects: List<Effect>, coming_aboard: List<Receiver>, outcome: Plan? }
 
 pub fn Preview.of(chart: Chart, layout: Plan, entries: [Entry], others: Others) -> Preview {
   proved require layout.is_safe(chart)
 
   claim never panics
   claim terminates
-  claim result.rows.size == entries.size
+  claim result.effects.size == entries.size
   claim (result.outcome is not none)
-    == (entries.size > 0 and every row in result.rows { row is not :problem(_) })
+    == (entries.size > 0 and every effect in result.effects { effect is not :problem(_) })
 
   // All of the list is used, no mooring is left on bad ground, and nothing else moves.
   claim if result.outcome is some(next) {
@@ -50,56 +51,56 @@ pub fn Preview.of(chart: Chart, layout: Plan, entries: [Entry], others: Others) 
         and not is_listed(entries, receiver))
   }
 
-  // A row gives its entry's first problem, or its true move. Spacing is judged last, on the whole.
-  claim every i, row in result.rows {
+  // An effect is its entry's first problem, or its true move. Spacing is judged last, on the whole.
+  claim every i, effect in result.effects {
     if is_spacing_judged(chart, entries) and entries[i] is :position(some(receiver), some(square)) {
-      match row {
+      match effect {
         :problem(:refused(:too_close_to(other))) => fouls(
           layout, entries, others, receiver, square, other,
         )
           and every lower: Receiver {
             lower >= other or not fouls(layout, entries, others, receiver, square, lower)
           }
-        else => tells_of(row, chart, layout, entries, i)
+        else => tells_of(effect, chart, layout, entries, i)
           and every other: Receiver { not fouls(layout, entries, others, receiver, square, other) }
       }
     } else {
-      tells_of(row, chart, layout, entries, i)
+      tells_of(effect, chart, layout, entries, i)
     }
   }
 
-  var rows = rows_before_spacing(chart, layout, entries)
+  var effects = effects_before_spacing(chart, layout, entries)
   coming_aboard = if others == :come_aboard { unlisted(layout, entries) } else { [] }
-  if entries.is_empty() or rows.any(is_problem) {
-    return Preview { rows, coming_aboard, outcome: none }
+  if entries.is_empty() or effects.any(is_problem) {
+    return Preview { effects, coming_aboard, outcome: none }
   }
 
   ends = end_places(chart, layout, entries, others)
-  rows = List.filled_by(rows.size, i => {
-    :position(some(receiver), some(square)) = entries[i] else panic("its row has no problem")
-    other = lowest_fouled(ends, receiver, square) else return rows[i]
+  effects = List.filled_by(effects.size, i => {
+    :position(some(receiver), some(square)) = entries[i] else panic("the entry has no problem")
+    other = lowest_fouled(ends, receiver, square) else return effects[i]
     :problem(:refused(:too_close_to(other)))
   })
 
-  if rows.any(is_problem) { return Preview { rows, coming_aboard, outcome: none } }
-  Preview { rows, coming_aboard, outcome: plan_at(chart, ends) }
+  if effects.any(is_problem) { return Preview { effects, coming_aboard, outcome: none } }
+  Preview { effects, coming_aboard, outcome: plan_at(chart, ends) }
 }
 
-// What a row has to say, apart from spacing.
-spec fn tells_of(row: Row, chart: Chart, layout: Plan, entries: [Entry], i: Int) -> Bool {
+// What an effect has to be, apart from spacing.
+spec fn tells_of(effect: Effect, chart: Chart, layout: Plan, entries: [Entry], i: Int) -> Bool {
   require 0 <= i < entries.size
 
-  if entries[i] is :several_positions(_) { return row == :problem(:several_positions) }
-  :position(named, place) = entries[i] else return row == :problem(:unreadable)
-  receiver = named else return row == :problem(:no_such_receiver)
+  if entries[i] is :several_positions(_) { return effect == :problem(:several_positions) }
+  :position(named, place) = entries[i] else return effect == :problem(:unreadable)
+  receiver = named else return effect == :problem(:no_such_receiver)
   if any earlier in 0..i { entries[earlier].gives(receiver) } {
-    return row == :problem(:repeated(receiver))
+    return effect == :problem(:repeated(receiver))
   }
 
-  to = place else return row == :problem(:refused(:off_chart))
-  if chart.obstacle(to) is some(obstacle) { return row == :problem(:refused(:on(obstacle))) }
-  from = layout.mooring(receiver) else return row == :from_boat
-  row is :moves(meters) and is_nearest_meter(meters, from, to)
+  to = place else return effect == :problem(:refused(:off_chart))
+  if chart.obstacle(to) is some(obstacle) { return effect == :problem(:refused(:on(obstacle))) }
+  from = layout.mooring(receiver) else return effect == :from_boat
+  effect is :moves(meters) and is_nearest_meter(meters, from, to)
 }
 
 spec fn is_nearest_meter(meters: Int, a: Square, b: Square) -> Bool {
@@ -176,13 +177,13 @@ pub proof fn a_plan_reads_back_over_any_other(
   }
 }
 
-pub fn is_problem(row: Row) -> Bool { row is :problem(_) }
+pub fn is_problem(effect: Effect) -> Bool { effect is :problem(_) }
 
 fn is_listed(entries: [Entry], receiver: Receiver) -> Bool { entries.any(it => it.gives(receiver)) }
 
-fn rows_before_spacing(chart: Chart, layout: Plan, entries: [Entry]) -> List<Row> {
+fn effects_before_spacing(chart: Chart, layout: Plan, entries: [Entry]) -> List<Effect> {
   claim result.size == entries.size
-  claim every i, row in result { tells_of(row, chart, layout, entries, i) }
+  claim every i, effect in result { tells_of(effect, chart, layout, entries, i) }
 
   // Looking back from each entry would take too long in a megabyte of them.
   firsts = List.filled_by(receiver_count, i => entries.find_where(it => it.gives(i + 1)))
@@ -191,11 +192,11 @@ fn rows_before_spacing(chart: Chart, layout: Plan, entries: [Entry]) -> List<Row
     :several_positions(_) => :problem(:several_positions)
     :position(none, _) => :problem(:no_such_receiver)
     :position(some(receiver), _) if firsts[receiver - 1] != i => :problem(:repeated(receiver))
-    :position(some(receiver), place) => row_for(chart, layout.mooring(receiver), place)
+    :position(some(receiver), place) => effect_for(chart, layout.mooring(receiver), place)
   })
 }
 
-fn row_for(chart: Chart, from: Square?, place: Square?) -> Row {
+fn effect_for(chart: Chart, from: Square?, place: Square?) -> Effect {
   square = place else return :problem(:refused(:off_chart))
   if chart.obstacle(square) is some(obstacle) { return :problem(:refused(:on(obstacle))) }
   :moves(meters_between(from else return :from_boat, square))

@@ -14,7 +14,7 @@ fn strips() -> Chart {
   }
 }
 
-fn too_close(other: Receiver) -> Row { :problem(:refused(:too_close_to(other))) }
+fn too_close(other: Receiver) -> Effect { :problem(:refused(:too_close_to(other))) }
 
 test "each entry gives the first of its problems, and then spacing isn't judged" {
   chart = strips()
@@ -25,7 +25,7 @@ test "each entry gives the first of its problems, and then spacing isn't judged"
 
   preview = Preview.of(chart, plan_of(chart, [(40, 50)]), entries, :stay)
   expect preview.outcome is none
-  expect preview.rows == [
+  expect preview.effects == [
     :problem(:unreadable),
     :problem(:no_such_receiver),
     :problem(:refused(:off_chart)),
@@ -45,9 +45,9 @@ test "more than one position comes before any other problem, and still gives its
     at(1, 70, 50),
   ]
 
-  several = Row.problem(:several_positions)
+  several = Effect.problem(:several_positions)
   preview = Preview.of(chart, plan_of(chart, [(40, 50)]), entries, :stay)
-  expect preview.rows == [:from_boat, several, several, several, :problem(:repeated(1))]
+  expect preview.effects == [:from_boat, several, several, several, :problem(:repeated(1))]
   expect preview.outcome is none
 }
 
@@ -57,7 +57,7 @@ test "a move is given to the nearest meter" {
 
   // These are 35.4 m, 55.9 m and 9,591.2 m.
   entries = [at(2, 51, 51), at(1, 38, 51), at(3, 60, 50), at(4, 319, 219)]
-  expect Preview.of(chart, layout, entries, :stay).rows
+  expect Preview.of(chart, layout, entries, :stay).effects
     == [:moves(35), :moves(56), :moves(0), :moves(9591)]
 }
 
@@ -72,9 +72,9 @@ test "each entry that's too close names the lowest mooring, listed or not, that 
   chart = strips()
   layout = plan_of(chart, [(80, 50), (43, 50)])
   entries = [at(9, 37, 50), at(5, 40, 50), at(7, 38, 50), at(1, 90, 50), at(8, 80, 50)]
-  expect Preview.of(chart, layout, entries, :stay).rows
+  expect Preview.of(chart, layout, entries, :stay).effects
     == [too_close(5), too_close(2), too_close(5), :moves(250), :from_boat]
-  expect Preview.of(chart, layout, entries, :come_aboard).rows[1] == too_close(7)
+  expect Preview.of(chart, layout, entries, :come_aboard).effects[1] == too_close(7)
 }
 
 test "no entries can't be used, even to bring the others aboard" {

@@ -9,41 +9,41 @@ import ./plan { Mooring, Plan, Receiver, fits, receiver_count }
 pub data SavedMooring { receiver: Int, x: Int, y: Int }
 pub SavedMooring is Json
 
-pub fn entries_of(layout: Plan) -> List<SavedMooring> { layout.moored().map(entry_of) }
+pub fn saved_form(layout: Plan) -> List<SavedMooring> { layout.moored().map(as_saved) }
 
-// An entry that's out of range or refused is left out, and the rest are kept.
-pub fn restore(chart: Chart, entries: [SavedMooring]) -> Plan {
+// A saved mooring that's out of range or refused is left out, and the rest are kept.
+pub fn restore(chart: Chart, saved: [SavedMooring]) -> Plan {
   claim never panics
   claim terminates
   claim result.is_safe(chart)
   claim every receiver: Receiver {
     if result.mooring(receiver) is some(at) {
-      entries.has(SavedMooring { receiver, x: at.x, y: at.y })
+      saved.has(SavedMooring { receiver, x: at.x, y: at.y })
     }
   }
 
   claim every it: Mooring {
-    if entries.has(entry_of(it)) and fits(chart, entries.filter_map(mooring_in), it) {
+    if saved.has(as_saved(it)) and fits(chart, saved.filter_map(mooring_in), it) {
       result.mooring(it.receiver) == it.square
     }
   }
 
-  Plan.of(chart, entries.filter_map(mooring_in))
+  Plan.of(chart, saved.filter_map(mooring_in))
 }
 
 // The receivers, in order, that are aboard in a restored plan though they were saved in the
 // shallows. Earlier versions allowed that.
-pub fn too_shallow(chart: Chart, entries: [SavedMooring], layout: Plan) -> List<Receiver> {
+pub fn too_shallow(chart: Chart, saved: [SavedMooring], layout: Plan) -> List<Receiver> {
   claim every receiver: Receiver {
     result.has(receiver)
       == (layout.mooring(receiver) is none and any square: Square {
-        entries.has(entry_of(Mooring { receiver, square })) and chart.obstacle(square) == :shallows
+        saved.has(as_saved(Mooring { receiver, square })) and chart.obstacle(square) == :shallows
       })
   }
 
   claim every i in 1..result.size { result[i - 1] < result[i] }
 
-  wanted = entries.filter_map(mooring_in)
+  wanted = saved.filter_map(mooring_in)
   var found = List<Receiver>()
   for receiver in 1..receiver_count + 1 {
     if layout.mooring(receiver) is none
@@ -55,23 +55,23 @@ pub fn too_shallow(chart: Chart, entries: [SavedMooring], layout: Plan) -> List<
   found
 }
 
-fn entry_of(mooring: Mooring) -> SavedMooring {
+fn as_saved(mooring: Mooring) -> SavedMooring {
   SavedMooring { receiver: mooring.receiver, x: mooring.square.x, y: mooring.square.y }
 }
 
 // Returns none if there's no such receiver, or the place is off the chart.
-fn mooring_in(entry: SavedMooring) -> Mooring? {
-  claim every it: Mooring { (result == it) == (entry == entry_of(it)) }
+fn mooring_in(saved: SavedMooring) -> Mooring? {
+  claim every it: Mooring { (result == it) == (saved == as_saved(it)) }
 
-  Mooring { receiver: try Receiver.of(entry.receiver), square: try square_at(entry.x, entry.y) }
+  Mooring { receiver: try Receiver.of(saved.receiver), square: try square_at(saved.x, saved.y) }
 }
 
 pub proof fn a_saved_plan_comes_back_whole(chart: Chart, layout: Plan) {
   require layout.is_safe(chart)
-  claim restore(chart, entries_of(layout)) == layout
-  claim json.try_decode<List<SavedMooring>>(json.encode(entries_of(layout))) == entries_of(layout)
+  claim restore(chart, saved_form(layout)) == layout
+  claim json.try_decode<List<SavedMooring>>(json.encode(saved_form(layout))) == saved_form(layout)
 
-  prove entries_of(layout).filter_map(mooring_in) == layout.moored()
+  prove saved_form(layout).filter_map(mooring_in) == layout.moored()
 
   plan.a_plan_is_rebuilt_from_its_moorings(chart, layout)
 }

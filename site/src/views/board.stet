@@ -102,8 +102,8 @@ table Key | label: Str {
 
 pub view Legend() {
   <ul class="legend" aria-label="Legend">
-    for entry in Key.all {
-      <li><span class="swatch {entry.name}"></span>{entry.label}</li>
+    for symbol in Key.all {
+      <li><span class="swatch {symbol.name}"></span>{symbol.label}</li>
     }
   </ul>
 }

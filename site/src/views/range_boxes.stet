@@ -41,7 +41,7 @@ pub view RangeBoxes(on.close) {
         <RangeBox weather={:rough} typed={edit @rough}/>
       </div>
       if @mistake is some(mistake) {
-        <p class="danger" role="alert">{words.refused_ranges(mistake)}</p>
+        <p class="danger" role="alert">{words.mistake_in_ranges(mistake)}</p>
       }
       <footer>
         <button type="button" class="ghost" on.click={on.close()}>"Close"</button>

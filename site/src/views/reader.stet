@@ -7,28 +7,28 @@ import ../outlook
 import ../planner
 import ../reading/reading { Reading, most_bytes }
 import ../rules/plan { Plan }
-import ../rules/preview { Others, Preview, Row, is_problem }
+import ../rules/preview { Effect, Others, Preview, is_problem }
 import ../words
 
 pub view Reader(on.close) {
   var text = ""
-  var file_refusal: Text? = none
+  var file_error: Text? = none
   var brings_others_aboard = false
   live others: Others = if @brings_others_aboard { :come_aboard } else { :stay }
   live found = Reading.of(@text)
   live previewed = Preview.of(planner.chart, planner.layout, @found.entries, @others)
-  live problems = @previewed.rows.count(is_problem)
+  live problems = @previewed.effects.count(is_problem)
 
   action open(file: File) {
     restart if running
 
-    @file_refusal = none
+    @file_error = none
     if Files.size(file) > most_bytes {
-      @file_refusal = "{Files.name(file)} wasn't opened, because it's over 1 MB."
+      @file_error = "{Files.name(file)} wasn't opened, because it's over 1 MB."
     } else if await Files.read_text(file) is some(contents) {
       @text = contents
     } else {
-      @file_refusal = "{Files.name(file)} wasn't opened, because it can't be read as UTF-8 text."
+      @file_error = "{Files.name(file)} wasn't opened, because it can't be read as UTF-8 text."
     }
   }
 
@@ -42,7 +42,7 @@ pub view Reader(on.close) {
         autocapitalize="off"
         placeholder="R07 48°01.440' N 012°15.632' W\nR08, 48.01140, -12.25851"
         value={edit @text}
-        on.input={@file_refusal = none}
+        on.input={@file_error = none}
       ></textarea>
     </label>
     <div class="row">
@@ -53,11 +53,13 @@ pub view Reader(on.close) {
         <input type="checkbox" checked={edit @brings_others_aboard}/>"Bring the others aboard"
       </label>
     </div>
-    if @file_refusal is some(refusal) { <p class="danger" role="alert">{refusal}</p> }
-    if not @found.entries.is_empty() { <Rows found={@found} rows={@previewed.rows}/> }
+    if @file_error is some(error) { <p class="danger" role="alert">{error}</p> }
+    if not @found.entries.is_empty() {
+      <PreviewTable found={@found} effects={@previewed.effects}/>
+    }
     <footer>
       <div class="findings" role="status">
-        if @found.refused is some(reason) { <p class="danger">{words.refused_text(reason)}</p> }
+        if @found.flaw is some(flaw) { <p class="danger">{words.flaw(flaw)}</p> }
         if @found.skipped_waypoints > 0 {
           <p>{words.skipped_waypoints(@found.skipped_waypoints)}</p>
         }
@@ -104,22 +106,22 @@ view UseButton(outcome: Plan?, on.use: Plan) {
 data Place { index: Int }
 Place is fields.Fields
 
-view Rows(found: Reading, rows: [Row]) {
+view PreviewTable(found: Reading, effects: [Effect]) {
   live columns = [
     column("label", if found.is_gpx { "Name" } else { "Line" }, width: 56, has_data: false),
     column("receiver", "Receiver", width: 68, has_data: false),
     column("finding", "What would happen", cell_class: "wrap", has_data: false),
   ]
-  live places = List.filled_by(rows.size, index => Place { index })
+  live places = List.filled_by(effects.size, index => Place { index })
   live table = data_table.table(@places, it => "{it.index}", @columns, is_paged: false)
 
   <data_table.Table table={@table} class="rows" label="Preview" cards={false}>
     view cell(place, field) {
-      row = rows.get(place.index) else return
+      effect = effects.get(place.index) else return
       match field {
         "label" => "{found.labels[place.index]}"
         "receiver" => if found.entries[place.index].receiver() is some(receiver) { "{receiver}" }
-        else => <span class.danger={is_problem(row)}>{words.preview_row(row)}</span>
+        else => <span class.danger={is_problem(effect)}>{words.effect(effect)}</span>
       }
     }
   </data_table.Table>
