@@ -2,9 +2,8 @@
 import scan
 import unicode
 import ../positions
-import ../rules/entry { Entry }
+import ../rules/entry { Entry, receiver_numbered }
 import ./angle { Number, WrittenAngle, digits }
-import ./list { receiver_numbered }
 import ./xml { Malformed, insist }
 
 pub data Waypoint { name: Text, entry: Entry }

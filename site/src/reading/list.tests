@@ -42,6 +42,7 @@ test "what could be read in two ways, or in none, can't be read" {
     "R07 48 01.440 -12 15.632",
     "R07 48 01.440 N 12 15.632",
     "R07 48 01.440 N -12 15.632",
+    "R07 48.024 -12 15.632 W",
     "R07 48.024 -12.26053 W",
     "R07 48.024 -12.26053 E",
     "R07 -48.024 S 12.26053 W",

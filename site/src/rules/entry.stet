@@ -16,3 +16,6 @@ pub fn Entry.receiver(self) -> Receiver? {
 }
 
 pub fn Entry.gives(self, receiver: Receiver) -> Bool { @receiver() == receiver }
+
+// The receiver that the digits in a name such as R07 stand for, if there is one.
+pub fn receiver_numbered(number: Str) -> Receiver? { Receiver.of(try number.to_int()) }
