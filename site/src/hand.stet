@@ -1,12 +1,11 @@
 // Picking a receiver up, carrying it by pointer or by keys, and putting it down. The plan doesn't
 // change until it's put down, so a move that's interrupted leaves nothing behind.
 import browser
-import page
 import extra/gestures
 import widgets/toasts
 import ./aim { Drawn }
+import ./pixel { Pixel }
 import ./planner
-import ./point { Point }
 import ./rules/grid { Square, columns, rows, square_at }
 import ./rules/plan { Plan, Receiver }
 import ./words
@@ -30,8 +29,8 @@ data Grip {
   receiver: Receiver,
   pressed: Receiver,
   pointer: Int,
-  start: Point,
-  offset: Point,
+  start: Pixel,
+  offset: Pixel,
   taken_from: Square?,
   may_drag: Bool,
   is_dragging: Bool,
@@ -49,7 +48,7 @@ var on_chart = gestures.Pointers.new()
 var began_on_bare_chart = false
 
 // Where in the window a dragged receiver is.
-pub var dragged_to = Point { x: 0, y: 0 }
+pub var dragged_to = Pixel { x: 0, y: 0 }
 
 pub live is_carrying_by_keys = @load is not none and @grip is none
 pub live may_be_dragging = @grip?.may_drag == true
@@ -102,33 +101,16 @@ pub fn bring_aboard(receiver: Receiver) {
   Window.focus("receiver-{receiver}")
 }
 
-fn in_window(event: PointerEvent) -> Point { Point { x: event.client_x, y: event.client_y } }
-
-fn is_over(selector: Str, point: Point) -> Bool {
-  box = page.rect(selector) else return false
-  box.x <= point.x < box.x + box.width and box.y <= point.y < box.y + box.height
-}
-
-// When the chart is zoomed in, it runs on unseen beyond its frame. That part doesn't count.
-fn square_under(point: Point) -> Square? {
-  if not is_over("#frame", point) { return none }
-  box = try page.rect("#chart")
-  Point {
-    x: (point.x - box.x) / box.width * F64(columns),
-    y: (point.y - box.y) / box.height * F64(rows),
-  }.square()
-}
-
 pub fn press_rack(receiver: Receiver, event: PointerEvent) {
   if not may_grab(event) { return }
-  offset = Point { x: event.width / 2.0 - event.x, y: event.height / 2.0 - event.y }
+  offset = Pixel { x: event.width / 2.0 - event.x, y: event.height / 2.0 - event.y }
   grab(receiver, receiver, event, offset, none)
 }
 
 pub fn press_buoy(pressed: Receiver, event: PointerEvent) {
   if not may_grab(event) { return }
-  Drawn { receiver, middle, .. } = aim.buoy_meant(in_window(event), @load?.receiver)
-  offset = Point { x: middle.x - event.client_x, y: middle.y - event.client_y }
+  Drawn { receiver, middle, .. } = aim.buoy_meant(pixel.under(event), @load?.receiver)
+  offset = Pixel { x: middle.x - event.client_x, y: middle.y - event.client_y }
   grab(receiver, pressed, event, offset, shown_at(receiver))
   if receiver == pressed { return }
 
@@ -150,10 +132,10 @@ fn grab(
   receiver: Receiver,
   pressed: Receiver,
   event: PointerEvent,
-  offset: Point,
+  offset: Pixel,
   taken_from: Square?,
 ) {
-  start = in_window(event)
+  start = pixel.under(event)
   is_empty_place = taken_from is none and planner.layout.mooring(receiver) is not none
   may_drag = not (event.touch and is_empty_place)
   if may_drag { @selected = receiver }
@@ -178,10 +160,10 @@ pub fn drag(event: PointerEvent) {
   held = @grip else return
   if held.pointer != event.id or not held.may_drag { return }
   threshold = if event.touch { finger_drag_threshold } else { mouse_drag_threshold }
-  if not held.is_dragging and held.start.distance_to(in_window(event)) < threshold { return }
+  if not held.is_dragging and held.start.distance_to(pixel.under(event)) < threshold { return }
 
-  @dragged_to = Point { x: event.client_x + held.offset.x, y: event.client_y + held.offset.y }
-  @load = Load { receiver: held.receiver, place: square_under(@dragged_to) }
+  @dragged_to = Pixel { x: event.client_x + held.offset.x, y: event.client_y + held.offset.y }
+  @load = Load { receiver: held.receiver, place: aim.square_under(@dragged_to) }
   @grip = Grip { ..held, is_dragging: true }
 }
 
@@ -197,7 +179,7 @@ pub fn release(event: PointerEvent) {
   }
 
   carried = @load else panic("a drag has a load")
-  if carried.place is not none or not is_over("#deck", @dragged_to) { return put_down(carried) }
+  if carried.place is not none or not aim.is_over_deck(@dragged_to) { return put_down(carried) }
 
   // A drag that begins and ends on the deck is a change of mind, or a click that slipped.
   if taken_from is none { end_move() } else { bring_aboard(receiver) }
@@ -240,7 +222,7 @@ fn release_chart(event: PointerEvent) {
   if @on_chart.count() == 0 { @began_on_bare_chart = false }
   if not is_click or @grip is not none { return }
   if @selected is some(receiver) and planner.layout.mooring(receiver) is none {
-    put_down(Load { receiver, place: square_under(in_window(event)) })
+    put_down(Load { receiver, place: aim.square_under(pixel.under(event)) })
   } else {
     @selected = none
   }
@@ -285,7 +267,7 @@ pub fn lose_focus() {
 }
 
 fn nudge(receiver: Receiver, dx: Int, dy: Int) {
-  from = shown_at(receiver) else middle_of_frame()
+  from = shown_at(receiver) else aim.middle_of_frame()
   (@selected, @followed) = (receiver, receiver)
   @load = Load {
     receiver,
@@ -306,10 +288,4 @@ pub fn shown_at(receiver: Receiver) -> Square? {
 // This is none unless the receiver's buoy on the chart is hearing a pointer that's down.
 pub fn gripped_at(receiver: Receiver) -> Square? {
   if @grip is some(grip) and grip.pressed == receiver { grip.taken_from } else { none }
-}
-
-fn middle_of_frame() -> Square {
-  box = page.rect("#frame") else panic("the chart isn't drawn")
-  square_under(Point { x: box.x + box.width / 2.0, y: box.y + box.height / 2.0 })
-    else panic("the chart fills its frame")
 }

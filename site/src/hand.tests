@@ -5,7 +5,7 @@ import ./page_helpers {
   open_planner, pixels_to, point_at_square, set_weather, shown_as_selected, shown_plan, slide,
   spot_of, spot_of_square, store_plan, swipe, verdict,
 }
-import ./point { Point }
+import ./pixel { Pixel }
 
 with test_tabs
 
@@ -374,7 +374,7 @@ test "a finger that stays within 10 px of where it landed on any buoy only selec
 
     // It lands off center, since the 10 px isn't measured from the buoy's middle.
     middle = spot_of(tab, source.buoy)
-    start = Point { x: middle.x - 3.0, y: middle.y - 3.0 }
+    start = Pixel { x: middle.x - 3.0, y: middle.y - 3.0 }
     land(tab, 1, start)
     for (east, north) in slip { slide(tab, 1, start, east: east, north: north) }
     expect tab.count(css(".in-air")) == 0 and spot_of(tab, source.buoy) == middle
@@ -433,7 +433,7 @@ test "a swipe that begins on no receiver scrolls the page, and leaves the plan a
   for target in empty_places + [css("#deck h2"), css(".selection p"), css("#chart")] {
     tab.scroll_by(css("#chart"), 0.0, -999.0)
     middle = spot_of(tab, target)
-    start = Point {
+    start = Pixel {
       x: middle.x + chance.float() * 14.0 - 7.0,
       y: middle.y + chance.float() * 14.0 - 7.0,
     }

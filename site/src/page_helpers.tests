@@ -6,6 +6,7 @@
 // set the limit, since Stet takes it only as a literal in the test's own block.
 import test_tabs { BrowserTab, TabStorageArea, css, open_blank_tab, open_tab, wait }
 import ./drawing/paths { covers, points_of }
+import ./pixel { Pixel }
 import ./point { Point }
 
 // What a first visit begins with, in the form that `shown_plan` gives.
@@ -90,27 +91,32 @@ pub fn shown_as_selected(tab: BrowserTab) -> List<Text> { tab.texts(css(".rack .
 
 // Where the middle of something is, in pixels from the page's corner. Fingers are placed by these,
 // since the chart and its buoys can move under them.
-pub fn spot_of(tab: BrowserTab, target: Str) -> Point {
+pub fn spot_of(tab: BrowserTab, target: Str) -> Pixel {
   (whole, box) = (tab.bounding_box(css("main")), tab.bounding_box(target))
-  Point { x: box.x + box.width / 2.0 - whole.x, y: box.y + box.height / 2.0 - whole.y }
+  Pixel { x: box.x + box.width / 2.0 - whole.x, y: box.y + box.height / 2.0 - whole.y }
 }
 
-pub fn spot_of_square(tab: BrowserTab, x: Int, y: Int) -> Point {
+pub fn spot_of_square(tab: BrowserTab, x: Int, y: Int) -> Pixel {
   (whole, chart) = (tab.bounding_box(css("main")), tab.bounding_box(css("#chart")))
   (left, top) = pixels_to(tab, x, y)
-  Point { x: chart.x + left - whole.x, y: chart.y + top - whole.y }
+  Pixel { x: chart.x + left - whole.x, y: chart.y + top - whole.y }
 }
 
-pub fn land(tab: BrowserTab, finger: Int, spot: Point) {
+// The spot that's a share of the way from one to another, where 1 is all the way.
+pub fn partway(from: Pixel, to: Pixel, share: F64) -> Pixel {
+  Pixel { x: from.x + (to.x - from.x) * share, y: from.y + (to.y - from.y) * share }
+}
+
+pub fn land(tab: BrowserTab, finger: Int, spot: Pixel) {
   tab.finger_down(css("main"), spot.x, spot.y, finger: finger)
 }
 
 // Slides a finger until it's this many pixels from a spot.
-pub fn slide(tab: BrowserTab, finger: Int, spot: Point, east: F64 = 0.0, north: F64 = 0.0) {
+pub fn slide(tab: BrowserTab, finger: Int, spot: Pixel, east: F64 = 0.0, north: F64 = 0.0) {
   tab.finger_move(css("main"), spot.x + east, spot.y - north, finger: finger)
 }
 
-pub fn swipe(tab: BrowserTab, from: Point, east: F64 = 0.0, north: F64 = 0.0) {
+pub fn swipe(tab: BrowserTab, from: Pixel, east: F64 = 0.0, north: F64 = 0.0) {
   land(tab, 1, from)
   slide(tab, 1, from, east: east, north: north)
   tab.finger_up()
@@ -119,7 +125,7 @@ pub fn swipe(tab: BrowserTab, from: Point, east: F64 = 0.0, north: F64 = 0.0) {
 pub type Pointer = mouse | finger
 
 // Clicks or taps whatever is at a spot, whether or not a dialog is open.
-pub fn press_at(tab: BrowserTab, pointer: Pointer, spot: Point) {
+pub fn press_at(tab: BrowserTab, pointer: Pointer, spot: Pixel) {
   front = css(if tab.count(css("dialog")) > 0 { "dialog" } else { "main" })
   (whole, box) = (tab.bounding_box(css("main")), tab.bounding_box(front))
   (x, y) = (spot.x + whole.x - box.x, spot.y + whole.y - box.y)

@@ -1,10 +1,10 @@
 import random
 import test_tabs { BrowserTab, css }
 import ../page_helpers {
-  drawn_at, land, moorings, open_on_phone, open_planner, open_with, pixels_to, press_at, shown_plan,
-  slide, spot_of, spot_of_square,
+  drawn_at, land, moorings, open_on_phone, open_planner, open_with, partway, pixels_to, press_at,
+  shown_plan, slide, spot_of, spot_of_square,
 }
-import ../point { Point }
+import ../pixel { Pixel }
 
 with test_tabs
 
@@ -153,7 +153,7 @@ test "a pinch with both fingers on buoys zooms in, and moves no mooring" {
 type Landing = water | buoy | zoom_button
 
 // Fingers 1 and 2 each have a spot of their own on each of those.
-fn spot_on(tab: BrowserTab, landing: Landing, finger: Int) -> Point {
+fn spot_on(tab: BrowserTab, landing: Landing, finger: Int) -> Pixel {
   match landing {
     :water => spot_of_square(tab, 60 + 40 * finger, 220 - 80 * finger)
     :buoy => spot_of(tab, "Mooring {finger + 1}")
@@ -162,9 +162,9 @@ fn spot_on(tab: BrowserTab, landing: Landing, finger: Int) -> Point {
 }
 
 // Moves fingers 1 and 2 until they're twice as far apart.
-fn spread(tab: BrowserTab, one: Point, other: Point) {
-  slide(tab, 1, other.toward(one, 1.5))
-  slide(tab, 2, one.toward(other, 1.5))
+fn spread(tab: BrowserTab, one: Pixel, other: Pixel) {
+  slide(tab, 1, partway(other, one, 1.5))
+  slide(tab, 2, partway(one, other, 1.5))
 }
 
 test "wherever two fingers land, the chart zooms as they spread, and the plan is left alone" {
@@ -182,7 +182,7 @@ test "wherever two fingers land, the chart zooms as they spread, and the plan is
   for (lifted, left) in [(1, 2), (2, 1)] {
     tab.tap("Receiver 7")
     (one, other) = (spot_on(tab, first, 1), spot_on(tab, second, 2))
-    carried_out_to = one.toward(other, 0.5).toward(spot_of(tab, "Mooring 1"), 2.0)
+    carried_out_to = partway(partway(one, other, 0.5), spot_of(tab, "Mooring 1"), 2.0)
     land(tab, 1, one)
     land(tab, 2, other)
     spread(tab, one, other)

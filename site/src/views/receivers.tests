@@ -1,17 +1,17 @@
 import random
 import test_tabs { BrowserTab, css }
 import ../page_helpers {
-  double_gate, land, numbered, open_on_phone, press_at, shown_as_selected, shown_plan, slide,
-  spot_of, spot_of_square, store_plan, swipe,
+  double_gate, land, numbered, open_on_phone, partway, press_at, shown_as_selected, shown_plan,
+  slide, spot_of, spot_of_square, store_plan, swipe,
 }
-import ../point { Point }
+import ../pixel { Pixel }
 
 with test_tabs
 
 // Returns the receivers that are selected afterward.
 fn tap_beside(tab: BrowserTab, receiver: Int, east: F64 = 0.0, south: F64 = 0.0) -> List<Text> {
   middle = spot_of(tab, "Mooring {receiver}")
-  press_at(tab, :finger, Point { x: middle.x + east, y: middle.y + south })
+  press_at(tab, :finger, Pixel { x: middle.x + east, y: middle.y + south })
   shown_as_selected(tab)
 }
 
@@ -41,7 +41,7 @@ test "a tap selects the buoy that shows under it, or else the nearest" {
 const huddle: List<(Int, Int)> = [(144, 60), (140, 60), (145, 65), (136, 61), (140, 64), (138, 56)]
 
 // On a phone a buoy is 16 px across, and a higher number is drawn over a lower one.
-fn meant_at(spot: Point, middles: [Point]) -> Int {
+fn meant_at(spot: Pixel, middles: [Pixel]) -> Int {
   distances = middles.map(it => it.distance_to(spot))
   nearest = distances.find_where(it => distances.all(other => it <= other))
   1 + (distances.find_last_where(it => it <= 8.0) else nearest else panic("there's no buoy"))
@@ -59,7 +59,7 @@ test "at any zoom, a press in a huddle of buoys selects, focuses and drags the o
   var chance = random.new(u64(zooms))
   for turn in 0..18 {
     (near, angle, away) = (middles[turn % 6], chance.float() * 6.283, chance.float() * 13.0)
-    spot = Point { x: near.x + away * angle.cos(), y: near.y + away * angle.sin() }
+    spot = Pixel { x: near.x + away * angle.cos(), y: near.y + away * angle.sin() }
     meant = meant_at(spot, middles)
     press_at(tab, if turn < 12 { :finger } else { :mouse }, spot)
     expect shown_as_selected(tab) == ["{meant}"] and tab.is_focused("Mooring {meant}")
@@ -68,7 +68,7 @@ test "at any zoom, a press in a huddle of buoys selects, focuses and drags the o
     land(tab, 1, spot)
     slide(tab, 1, spot, east: -30.0)
     expect tab.texts(css(".carried .buoy")) == ["{meant}"]
-    due = Point { x: middles[meant - 1].x - 30.0, y: middles[meant - 1].y }
+    due = Pixel { x: middles[meant - 1].x - 30.0, y: middles[meant - 1].y }
     expect spot_of(tab, "Mooring {meant}").distance_to(due) < F64(1 << zooms)
     tab.cancel_touch()
   }
@@ -83,7 +83,7 @@ test "midway between two buoys, a finger means the lower number" {
     for places in [[first, second], [second, first]] {
       store_plan(tab, places)
       tab.press("escape")
-      press_at(tab, :finger, spot_of(tab, "Mooring 1").toward(spot_of(tab, "Mooring 2"), 0.5))
+      press_at(tab, :finger, partway(spot_of(tab, "Mooring 1"), spot_of(tab, "Mooring 2"), 0.5))
       expect shown_as_selected(tab) == ["1"]
     }
   }

@@ -4,7 +4,7 @@ import ../page_helpers {
   Pointer, click_square, example_plan, open_on_phone, open_planner, press_at, shown_as_selected,
   shown_plan, shows_ranges, spot_of, spot_of_square,
 }
-import ../point { Point }
+import ../pixel { Pixel }
 import ./reader_helpers { enter, use_them }
 
 with test_tabs
@@ -80,7 +80,7 @@ test "whatever closes any dialog, the second of a double click or tap changes no
 
     wait(Duration.from_ms(chance.below(480)))
     (angle, away) = (chance.float() * 6.283, chance.float() * slip)
-    second = Point { x: first.x + away * angle.cos(), y: max(first.y + away * angle.sin(), 1.0) }
+    second = Pixel { x: first.x + away * angle.cos(), y: max(first.y + away * angle.sin(), 1.0) }
     press_at(tab, pointer, second)
     expect state_of(tab) == closed
     wait(700ms)
