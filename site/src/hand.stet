@@ -20,20 +20,28 @@ const long_step = 10
 // `place` is none while it's off the chart.
 pub data Load { receiver: Receiver, place: Square? }
 
-// A pointer that's down on a receiver. `start` is in the window's pixels, and `offset` is from the
-// pointer to the receiver's middle, which keeps it from jumping when it's taken by its edge.
-// `taken_from` is where on the chart its buoy was, or none if it was in the rack.
-// `pressed` is the receiver whose buoy hears the pointer, which may be a neighbor (aim.stet).
-// `may_drag` is false for a finger on an empty place in the rack, which taps or scrolls the page.
-data Grip {
-  receiver: Receiver,
-  pressed: Receiver,
-  pointer: Int,
-  start: Pixel,
-  offset: Pixel,
-  taken_from: Square?,
-  may_drag: Bool,
-  is_dragging: Bool,
+// A pointer that's down on a receiver.
+data Grip { receiver: Receiver, pointer: Int, stage: Stage }
+
+type Stage =
+  // A finger on an empty place in the rack may tap or scroll the page, but never drags.
+  | on_empty_place
+  // It hasn't yet gone far from `start`, so it may be a click, a drag or a pinch.
+  | pressing(handle: Handle, start: Pixel)
+  | dragging(handle: Handle)
+
+// Where a receiver was taken hold of. `offset` is from the pointer to its middle, which keeps it
+// from jumping when it's taken by its edge.
+data Handle { origin: Origin, offset: Pixel }
+
+// `heard_by` is the buoy that gets the pointer's events, which may be a neighbor (aim.stet).
+type Origin = rack | chart(square: Square, heard_by: Receiver)
+
+fn Stage.origin(self) -> Origin {
+  match self {
+    :on_empty_place => :rack
+    :pressing(handle, _) | :dragging(handle) => handle.origin
+  }
 }
 
 pub var selected: Receiver? = none
@@ -51,8 +59,8 @@ var began_on_bare_chart = false
 pub var dragged_to = Pixel { x: 0, y: 0 }
 
 pub live is_carrying_by_keys = @load is not none and @grip is none
-pub live may_be_dragging = @grip?.may_drag == true
-live grips_a_mooring = @grip is some(grip) and grip.taken_from is not none
+pub live may_be_dragging = @grip is some(grip) and grip.stage is not :on_empty_place
+live grips_a_mooring = @grip is some(grip) and grip.stage.origin() is :chart(_, _)
 
 // The receiver that the keys are on, which a zoomed chart keeps in view.
 var followed: Receiver? = none
@@ -103,15 +111,20 @@ pub fn bring_aboard(receiver: Receiver) {
 
 pub fn press_rack(receiver: Receiver, event: PointerEvent) {
   if not may_grab(event) { return }
+  if event.touch and planner.layout.mooring(receiver) is not none {
+    return grab(receiver, event, :on_empty_place)
+  }
+
   offset = Pixel { x: event.width / 2.0 - event.x, y: event.height / 2.0 - event.y }
-  grab(receiver, receiver, event, offset, none)
+  take_hold(receiver, event, Handle { origin: :rack, offset })
 }
 
 pub fn press_buoy(pressed: Receiver, event: PointerEvent) {
   if not may_grab(event) { return }
   Drawn { receiver, middle, .. } = aim.buoy_meant(pixel.under(event), @load?.receiver)
   offset = Pixel { x: middle.x - event.client_x, y: middle.y - event.client_y }
-  grab(receiver, pressed, event, offset, shown_at(receiver))
+  origin: Origin = if shown_at(receiver) is some(square) { :chart(square, pressed) } else { :rack }
+  take_hold(receiver, event, Handle { origin, offset })
   if receiver == pressed { return }
 
   // The keys act on the buoy that has the focus, and the chart mustn't move under the pointer.
@@ -128,52 +141,47 @@ fn may_grab(event: PointerEvent) -> Bool {
   event.button == 0 and not (@grip is some(grip) and grip.pointer != event.id)
 }
 
-fn grab(
-  receiver: Receiver,
-  pressed: Receiver,
-  event: PointerEvent,
-  offset: Pixel,
-  taken_from: Square?,
-) {
-  start = pixel.under(event)
-  is_empty_place = taken_from is none and planner.layout.mooring(receiver) is not none
-  may_drag = not (event.touch and is_empty_place)
-  if may_drag { @selected = receiver }
-  @followed = none
-  if @load?.receiver != receiver { @load = none }
+fn take_hold(receiver: Receiver, event: PointerEvent, handle: Handle) {
+  @selected = receiver
 
   // A mouse takes over from the keys at once, but a finger may only be tapping.
-  is_dragging = @load is not none and not event.touch
-  @grip = Grip {
+  takes_over = @load?.receiver == receiver and not event.touch
+  grab(
     receiver,
-    pressed,
-    pointer: event.id,
-    start,
-    offset,
-    taken_from,
-    may_drag,
-    is_dragging,
-  }
+    event,
+    if takes_over { :dragging(handle) } else { :pressing(handle, pixel.under(event)) },
+  )
+}
+
+fn grab(receiver: Receiver, event: PointerEvent, stage: Stage) {
+  @followed = none
+  if @load?.receiver != receiver { @load = none }
+  @grip = Grip { receiver, pointer: event.id, stage }
 }
 
 pub fn drag(event: PointerEvent) {
   held = @grip else return
-  if held.pointer != event.id or not held.may_drag { return }
+  if held.pointer != event.id { return }
+  spot = pixel.under(event)
   threshold = if event.touch { finger_drag_threshold } else { mouse_drag_threshold }
-  if not held.is_dragging and held.start.distance_to(pixel.under(event)) < threshold { return }
+  handle = match held.stage {
+    :on_empty_place => return
+    :pressing(_, start) if start.distance_to(spot) < threshold => return
+    :pressing(it, _) | :dragging(it) => it
+  }
 
-  @dragged_to = Pixel { x: event.client_x + held.offset.x, y: event.client_y + held.offset.y }
+  @dragged_to = Pixel { x: spot.x + handle.offset.x, y: spot.y + handle.offset.y }
   @load = Load { receiver: held.receiver, place: aim.square_under(@dragged_to) }
-  @grip = Grip { ..held, is_dragging: true }
+  @grip = Grip { ..held, stage: :dragging(handle) }
 }
 
 pub fn release(event: PointerEvent) {
   release_chart(event)
-  Grip { receiver, pointer, taken_from, is_dragging, .. } = @grip else return
+  Grip { receiver, pointer, stage } = @grip else return
   if pointer != event.id { return }
 
   // Until now, a finger on an empty place could have been scrolling.
-  if not is_dragging {
+  if stage is not :dragging(_) {
     @selected = receiver
     return end_move()
   }
@@ -182,7 +190,7 @@ pub fn release(event: PointerEvent) {
   if carried.place is not none or not aim.is_over_deck(@dragged_to) { return put_down(carried) }
 
   // A drag that begins and ends on the deck is a change of mind, or a click that slipped.
-  if taken_from is none { end_move() } else { bring_aboard(receiver) }
+  if stage.origin() is :rack { end_move() } else { bring_aboard(receiver) }
 }
 
 // Different elements hear a press, a move and a lift, so they're measured from a common corner.
@@ -206,7 +214,9 @@ pub fn press_board(event: PointerEvent) {
   @on_chart.press(from_window(event))
 
   // A finger that hasn't begun to drag its mooring was the start of a pinch.
-  if @on_chart.count() > 1 and @grips_a_mooring and @grip?.is_dragging == false { @grip = none }
+  if @on_chart.count() > 1 and @grips_a_mooring and @grip?.stage is some(:pressing(_, _)) {
+    @grip = none
+  }
 }
 
 // Returns a pan or a pinch that Zoomable doesn't know of, in the window's pixels.
@@ -287,5 +297,6 @@ pub fn shown_at(receiver: Receiver) -> Square? {
 
 // This is none unless the receiver's buoy on the chart is hearing a pointer that's down.
 pub fn gripped_at(receiver: Receiver) -> Square? {
-  if @grip is some(grip) and grip.pressed == receiver { grip.taken_from } else { none }
+  :chart(square, heard_by) = (try @grip).stage.origin() else return none
+  if heard_by == receiver { square } else { none }
 }
