@@ -10,7 +10,7 @@ import ./views/selection { Selection }
 import ./views/toolbar { Toolbar }
 import ./views/verdict { Verdict }
 import ./views/weak_links { WeakLinks }
-import ./hand
+import ./input/input
 
 view Page() {
   <main
@@ -18,7 +18,7 @@ view Page() {
     on.keydown={commands.press(event)}
     on.mousedown={second_click.press_mouse(event)}
     on.pointerup={
-      hand.release(event)
+      input.release(event)
       second_click.release(event)
     }
   >

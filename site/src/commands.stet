@@ -1,6 +1,7 @@
 // What the toolbar's buttons and the keyboard shortcuts do.
 import widgets/shortcuts { Command }
 import ./hand
+import ./input/input
 import ./planner
 
 pub type Action = undo | redo | clear | cancel
@@ -18,7 +19,7 @@ pub fn press(event: KeyEvent) {
 }
 
 pub fn perform(chosen: Action) {
-  hand.let_go()
+  input.let_go()
   match chosen {
     :undo => planner.step_back()
     :redo => planner.step_forward()

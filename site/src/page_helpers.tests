@@ -6,7 +6,7 @@
 // set the limit, since Stet takes it only as a literal in the test's own block.
 import test_tabs { BrowserTab, TabStorageArea, css, open_blank_tab, open_tab, wait }
 import ./drawing/paths { covers, points_of }
-import ./pixel { Pixel }
+import ./input/pixel { Pixel }
 import ./point { Point }
 
 // What a first visit begins with, in the form that `shown_plan` gives.

@@ -3,7 +3,8 @@ import page
 import extra/gestures { Motion }
 import extra/zoomable { Zoom, Zoomable }
 import extra/zoomable/zoom { Extent }
-import ../hand
+import ../input/input
+import ../input/keys
 import ../losses
 import ../planner
 import ../point { middle_of }
@@ -29,9 +30,9 @@ pub view Board() {
   var zoom = Zoom.new()
 
   task follow_the_keys {
-    restart on hand.followed_square
+    restart on keys.followed_square
 
-    square = hand.followed_square else return
+    square = keys.followed_square else return
     @zoom = centered_on(square, @zoom.scale)
   }
 
@@ -45,16 +46,16 @@ pub view Board() {
     )
   }
 
-  <div class="board" on.pointerdown={hand.press_board(event)} on.pointercancel={hand.let_go()}>
+  <div class="board" on.pointerdown={input.press_board(event)} on.pointercancel={input.let_go()}>
     <Zoomable
       label="Chart"
       id="frame"
       class="frame"
       most={most_zoom}
       zoom={edit @zoom}
-      on.pointermove={if hand.move_over_chart(event) is some(motion) { follow(motion) }}
+      on.pointermove={if input.move_over_chart(event) is some(motion) { follow(motion) }}
     >
-      <div id="chart" on.pointerdown={hand.press_chart(event)}>
+      <div id="chart" on.pointerdown={input.press_chart(event)}>
         <Seabed zoom={@zoom.scale}/>
         <Glows/>
         <Thread/>

@@ -1,10 +1,10 @@
 import random
 import test_tabs { BrowserTab, css }
+import ../input/pixel { Pixel }
 import ../page_helpers {
   drawn_at, land, moorings, open_on_phone, open_planner, open_with, partway, pixels_to, press_at,
   shown_plan, slide, spot_of, spot_of_square,
 }
-import ../pixel { Pixel }
 
 with test_tabs
 

@@ -1,5 +1,7 @@
 // The receivers, as numbered buoys on the chart and on the boat's deck.
 import ../hand
+import ../input/drag
+import ../input/input
 import ../losses
 import ../planner
 import ../point { middle_of }
@@ -13,11 +15,11 @@ view Buoy(receiver: Receiver, ...button) {
     class.selected={hand.selected == receiver}
     class.weak={losses.is_weak_link(receiver)}
     class.lost={losses.lost == receiver}
-    on.pointermove={hand.drag(event)}
-    on.pointercancel={hand.let_go()}
-    on.click={if event.click_count == 0 { hand.toggle(receiver) }}
-    on.keydown={hand.press_key(receiver, event)}
-    on.blur={hand.lose_focus()}
+    on.pointermove={drag.follow(event)}
+    on.pointercancel={input.let_go()}
+    on.click={if event.click_count == 0 { input.toggle(receiver) }}
+    on.keydown={input.press_key(receiver, event)}
+    on.blur={input.lose_focus()}
     ...
   >
     "{receiver}"
@@ -31,7 +33,7 @@ pub view Moorings(zoom: F64) {
     shown_at = hand.shown_at(receiver)
 
     // A gripped buoy is what hears the pointer, so it stays, unseen, even if it has no place.
-    if (shown_at else hand.gripped_at(receiver)) is some(square) {
+    if (shown_at else drag.gripped_at(receiver)) is some(square) {
       <div
         class="mooring"
         class.carried={carried_to is not none}
@@ -44,8 +46,8 @@ pub view Moorings(zoom: F64) {
           receiver={receiver}
           id="mooring-{receiver}"
           aria-label="Mooring {receiver}"
-          on.pointerdown={hand.press_buoy(receiver, event)}
-          on.keyup={hand.release_key(receiver, event)}
+          on.pointerdown={input.press_buoy(receiver, event)}
+          on.keyup={input.release_key(receiver, event)}
         />
         if carried_to is not none { <Sounder receiver={receiver} square={square}/> }
       </div>
@@ -82,8 +84,8 @@ pub view Deck(children: view()) {
             id="receiver-{receiver}"
             class.away={planner.layout.mooring(receiver) is not none}
             aria-label="Receiver {receiver}"
-            on.pointerdown={hand.press_rack(receiver, event)}
-            on.touchmove={if hand.may_be_dragging { event.prevent_default() }}
+            on.pointerdown={input.press_rack(receiver, event)}
+            on.touchmove={if drag.may_be_dragging { event.prevent_default() }}
           />
         }
       </div>
@@ -91,7 +93,7 @@ pub view Deck(children: view()) {
     children()
   </section>
   if hand.load is some(load) and load.place is none {
-    <span class="buoy in-air" style.left="{hand.dragged_to.x}px" style.top="{hand.dragged_to.y}px">
+    <span class="buoy in-air" style.left="{drag.dragged_to.x}px" style.top="{drag.dragged_to.y}px">
       "{load.receiver}"
     </span>
   }

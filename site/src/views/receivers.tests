@@ -1,10 +1,10 @@
 import random
 import test_tabs { BrowserTab, css }
+import ../input/pixel { Pixel }
 import ../page_helpers {
   double_gate, land, numbered, open_on_phone, partway, press_at, shown_as_selected, shown_plan,
   slide, spot_of, spot_of_square, store_plan, swipe,
 }
-import ../pixel { Pixel }
 
 with test_tabs
 

@@ -2,7 +2,7 @@
 // dialog. Any click in a dialog leaves an unseen shield behind it for a moment, so no dialog has to
 // say that it's closing.
 import page
-import ../hand
+import ../input/input
 
 // Most systems allow this long for a double click.
 const double_click_time = 500ms
@@ -45,7 +45,7 @@ pub fn press_mouse(event: PointerEvent) {
     @follows_dialog = false
   } else if @follows_dialog {
     event.prevent_default()
-    hand.let_go()
+    input.let_go()
     raise_shield(event)
   }
 }

@@ -1,10 +1,10 @@
 import random
 import test_tabs { BrowserTab, css, wait }
+import ../input/pixel { Pixel }
 import ../page_helpers {
   Pointer, click_square, example_plan, open_on_phone, open_planner, press_at, shown_as_selected,
   shown_plan, shows_ranges, spot_of, spot_of_square,
 }
-import ../pixel { Pixel }
 import ./reader_helpers { enter, use_them }
 
 with test_tabs

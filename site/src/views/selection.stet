@@ -1,5 +1,6 @@
 // Beside the rack: what to do next, or what can be done with the selected receiver.
 import ../hand
+import ../input/input
 import ../losses
 import ../planner
 import ../rules/grid { Square }
@@ -8,7 +9,7 @@ import ../words
 
 pub view Selection() {
   <div class="selection">
-    if hand.is_carrying_by_keys {
+    if input.is_carrying_by_keys {
       <p>"The arrow keys move it, faster with Shift. Enter moors it, and Escape puts it back."</p>
     } else if hand.selected is some(receiver) {
       if planner.layout.mooring(receiver) is some(square) {
@@ -32,5 +33,5 @@ view Moored(receiver: Receiver, square: Square) {
   <button class="small" aria-pressed={losses.lost == receiver} on.click={losses.toggle(receiver)}>
     "Suppose lost"
   </button>
-  <button class="small" on.click={hand.bring_aboard(receiver)}>"Bring aboard"</button>
+  <button class="small" on.click={input.bring_aboard(receiver)}>"Bring aboard"</button>
 }

@@ -1,11 +1,10 @@
 import random
 import test_tabs { BrowserTab, css }
-import ./page_helpers {
+import ../page_helpers {
   carry, click_square, double_gate, drawn_at, drop_at, example_plan, land, numbered, open_on_phone,
   open_planner, pixels_to, point_at_square, set_weather, shown_as_selected, shown_plan, slide,
   spot_of, spot_of_square, store_plan, swipe, verdict,
 }
-import ./pixel { Pixel }
 
 with test_tabs
 

@@ -1,9 +1,9 @@
 // What a pixel in the window means: which square, which buoy, or the boat.
 import page
+import ../point { Point }
+import ../rules/grid { Square, columns, rows }
+import ../rules/plan { Receiver, receiver_count }
 import ./pixel { Pixel }
-import ./point { Point }
-import ./rules/grid { Square, columns, rows }
-import ./rules/plan { Receiver, receiver_count }
 
 // The browser rounds where it lays things out, so distances this many pixels apart are a tie.
 const tie_margin = 0.05
