@@ -1,8 +1,9 @@
 import widgets/toasts
 import widgets/tooltips
 import ./commands
-import ./views/board { Board, DamageNotice, Legend }
+import ./views/board { Board, Legend }
 import ./views/controls { Controls }
+import ./views/notices { Notices }
 import ./views/outlook_grid { OutlookGrid }
 import ./views/receivers { Deck }
 import ./views/second_click { SecondClickShield }
@@ -30,7 +31,7 @@ view Page() {
       <Toolbar/>
     </header>
     <div class="chart-table">
-      <DamageNotice/>
+      <Notices/>
       <Board/>
       <Deck><Selection/></Deck>
     </div>

@@ -1,7 +1,8 @@
 import test_tabs { css, open_tab }
 import ./drawing/paths { covers }
 import ./page_helpers {
-  drawn_thread, glows_at, open_on_phone, open_with, path_of, set_weather, verdict, wait_for_grades,
+  drawn_thread, glows_at, notices, open_on_phone, open_with, path_of, set_weather, verdict,
+  wait_for_grades,
 }
 import ./point { Point }
 
@@ -53,7 +54,7 @@ test "the example has no notice, is open in every condition, and has mooring 4 i
   set_time_limit(120s)
   tab = open_tab("/")
   wait_for_grades()
-  expect tab.count(css(".damage")) == 0 and tab.is_visible("Open in all 27 conditions.")
+  expect notices(tab).is_empty() and tab.is_visible("Open in all 27 conditions.")
   tab.click("Positions")
   expect tab.texts(css("tbody td"))[12..] == ["R04", "48°01.170' N", "012°14.744' W", "1.0 m"]
 }

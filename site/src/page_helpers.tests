@@ -34,7 +34,7 @@ pub fn weak_links(tab: BrowserTab) -> List<Text> { tab.texts(css(".weak-links bu
 
 pub fn shown_summary(tab: BrowserTab) -> Text { tab.texts(css(".outlook p")).join("") }
 
-pub fn notices(tab: BrowserTab) -> List<Text> { tab.texts(css(".damage")) }
+pub fn notices(tab: BrowserTab) -> List<Text> { tab.texts(css(".notice")) }
 
 // Whether the weather buttons state these ranges.
 pub fn shows_ranges(tab: BrowserTab, calm: Int, choppy: Int, rough: Int) -> Bool {

@@ -19,25 +19,7 @@ live saved_ranges = ranges_save()
 // The plan that's shown is rebuilt from what's saved, so the claims below are about that.
 pub live layout = saving.restore(@chart, @saved_plan.moorings)
 
-// `damaged` counts the saved moorings that were left out, apart from one for each receiver in
-// `too_shallow`.
-pub type Damage = unreadable | partial(too_shallow: List<Receiver>, damaged: Int)
-
-// What's wrong with the save, if anything. The next change replaces it.
-pub live damage: Damage? = {
-  left_out = @saved_plan.moorings.size - @layout.moored().size
-  too_shallow = saving.too_shallow(@chart, @saved_plan.moorings, @layout)
-  if @saved_plan.is_unreadable {
-    :unreadable
-  } else if left_out > 0 {
-    :partial(too_shallow, left_out - too_shallow.size)
-  } else {
-    none
-  }
-}
-
-pub live is_unsaved = @saved_plan.has_failed
-pub live are_ranges_unusable = @saved_ranges.is_unusable
+pub live troubles = @saved_plan.troubles(@chart, @layout) + @saved_ranges.troubles
 pub live ranges_in_use = @saved_ranges.in_use
 
 pub live can_undo = @saved_plan.can_undo

@@ -5,6 +5,7 @@ import ./rules/chart { mooring_depth }
 import ./rules/plan { Receiver, Refusal, least_spacing }
 import ./rules/preview { Effect }
 import ./rules/ranges { Mistake, least_range, most_range }
+import ./saves/trouble { Trouble }
 
 pub fn meters(centimeters: Int) -> Text { "{centimeters / 100}.{centimeters % 100 / 10} m" }
 
@@ -106,8 +107,17 @@ fn named(receivers: [Receiver]) -> Text {
   if others.is_empty() { "Receiver {last}" } else { "Receivers {others} and {last}" }
 }
 
+pub fn notice(trouble: Trouble) -> Text {
+  match trouble {
+    :plan_unreadable => "The saved plan couldn't be read. Your next change will replace it."
+    :left_out(too_shallow, damaged) => left_out(too_shallow, damaged)
+    :plan_unsaved => "This plan couldn't be saved, so a reload would lose your changes."
+    :ranges_unusable => "The saved ranges couldn't be used, so the usual ones apply. Press Ranges to enter yours again."
+  }
+}
+
 // Says which moorings of a saved plan aren't on the chart.
-pub fn left_out(too_shallow: [Receiver], damaged: Int) -> Text {
+fn left_out(too_shallow: [Receiver], damaged: Int) -> Text {
   var sentences = List<Text>()
   if not too_shallow.is_empty() {
     (are, their) = if too_shallow.size == 1 { ("is", "its") } else { ("are", "their") }

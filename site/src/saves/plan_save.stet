@@ -3,8 +3,10 @@
 import json
 import storage
 import extra/undo
+import ../rules/chart { Chart }
 import ../rules/plan { Plan }
 import ../rules/saving { SavedMooring }
+import ./trouble { Trouble, left_out_of }
 
 // A first visit begins with a gate that's nearly closed, so that there's something to mend.
 const example: List<SavedMooring> = [
@@ -43,8 +45,7 @@ pub helper plan_save() {
   // save.
   live older = storage.slot("moorings", example)
 
-  pub live is_unreadable =
-    @current.is_unreadable or (@current.value is none and @older.is_unreadable)
+  live is_unreadable = @current.is_unreadable or (@current.value is none and @older.is_unreadable)
 
   // No other plan stands in for a save that can't be read, since it could be taken for that one.
   var opened_unreadable = @is_unreadable
@@ -57,8 +58,19 @@ pub helper plan_save() {
 
   pub live moorings = @current.value else @stand_in
 
-  // Stet's own notice of this comes only once, however many more changes fail.
-  pub live has_failed = @current.has_failed
+  // `restored` is the plan that `moorings` gives on this chart.
+  pub fn troubles(chart: Chart, restored: Plan) -> List<Trouble> {
+    var found = List<Trouble>()
+    if @is_unreadable {
+      found.push(:plan_unreadable)
+    } else if left_out_of(restored, chart, @moorings) is some(left_out) {
+      found.push(left_out)
+    }
+
+    // Stet's own notice of this comes only once, however many more changes fail.
+    if @current.has_failed { found.push(:plan_unsaved) }
+    found
+  }
 
   pub fn set(take next: List<SavedMooring>) { @current.set(next) }
 

@@ -3,6 +3,7 @@
 import json
 import storage
 import ../rules/ranges { Ranges, usual_ranges }
+import ./trouble { Trouble }
 
 // This is none if what's saved can't be used.
 type Stored = Ranges?
@@ -21,8 +22,8 @@ fn ranges_in(saved: Str) -> Stored? {
 pub helper ranges_save() {
   live slot = storage.slot("ranges", some(usual_ranges), from_text: ranges_in, area: :unsent)
 
-  pub live is_unusable = @slot.value is none
   pub live in_use = @slot.value else usual_ranges
+  pub live troubles: List<Trouble> = if @slot.value is none { [:ranges_unusable] } else { [] }
 
   pub fn set(next: Ranges) { @slot.set(next) }
 }

@@ -6,10 +6,8 @@ import extra/zoomable/zoom { Extent }
 import ../input/input
 import ../input/keys
 import ../losses
-import ../planner
 import ../point { middle_of }
 import ../rules/grid { Square, columns, rows }
-import ../words
 import ./listening { Glows, Thread }
 import ./receivers { Moorings }
 import ./seabed { Seabed }
@@ -69,27 +67,6 @@ pub view Board() {
       </p>
     }
   </div>
-}
-
-pub view DamageNotice() {
-  if planner.damage is some(damage) {
-    <p class="damage alert warning" role="alert">
-      match damage {
-        :unreadable => "The saved plan couldn't be read. Your next change will replace it."
-        :partial(too_shallow, damaged) => "{words.left_out(too_shallow, damaged)}"
-      }
-    </p>
-  }
-  if planner.is_unsaved {
-    <p class="damage alert warning" role="alert">
-      "This plan couldn't be saved, so a reload would lose your changes."
-    </p>
-  }
-  if planner.are_ranges_unusable {
-    <p class="damage alert warning" role="alert">
-      "The saved ranges couldn't be used, so the usual ones apply. Press Ranges to enter yours again."
-    </p>
-  }
 }
 
 table Key | label: Str {
