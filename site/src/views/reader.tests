@@ -106,7 +106,7 @@ test "35 m costs the double gate its spare, but not if the preview is closed" {
   expect weak_links(tab) == ["11"]
 }
 
-test "two moorings can swap places" {
+test "a second line can make room for the first, so that two moorings swap places" {
   set_time_limit(120s)
   tab = open_tab("/")
   enter(tab, [second])
